@@ -1,0 +1,12 @@
+// A fixed shell for tests.
+import ./market { Market }
+import ./shell { Heights, Plate }
+
+// B2 C2 D2 E2 have height 4, C3 D1 D3 E3 F2 have 3, B1 B3 C1 C4 F1 F3 have 2 and the rest have 1.
+const heights: Heights = [1, 1, 2, 4, 2, 2, 4, 3, 2, 3, 4, 3, 1, 4, 3, 1, 2, 3, 2, 1, 1]
+
+pub fn opening_market() -> Market { Market(heights) }
+
+pub fn at(name: Str) -> Plate { shell.plate_named(name) else panic("no such plate") }
+
+pub fn names(plates: [Plate]) -> Text { plates.map(plate => shell.name_of(plate)).join(" ") }
