@@ -1,6 +1,6 @@
 // Everything that all the players can see, and the rules for changing it. Nothing here is secret
 // or random.
-import ./shell { Heights, Plate, plate_count }
+import ./shell { Height, Heights, Plate, plate_count }
 
 pub const tide_count = 12
 pub const player_count = 4
@@ -21,15 +21,28 @@ pub table Player | title: Str {
   gull           | "Gull"
 }
 
+// The cost is what it takes to build this on top of the row above.
+pub table Building | rent_factor: Int | cost: Price {
+  bare             | 1                | 0
+  hut              | 2                | 20
+  inn              | 3                | 30
+}
+
+pub table Building.next(self) -> Building? {
+  :bare => :hut
+  :hut  => :inn
+  :inn  => none
+}
+
 // A lot with no owner is sold by the harbor.
-pub data Lot { owner: Player? = none, price: Price = opening_price }
+pub data Lot { owner: Player? = none, price: Price = opening_price, building: Building = :bare }
 
 // A plate has no lot until it surfaces.
 pub type Lots = [Lot?; plate_count]
 
 pub data Sale { tide: Int, plate: Plate, seller: Player?, buyer: Player, price: Price }
 
-pub type Refusal = underwater | already_yours | not_yours | too_costly(Int)
+pub type Refusal = underwater | already_yours | not_yours | fully_built | too_costly(Int)
 
 pub type Market {
   pub readonly heights: Heights,
@@ -134,6 +147,30 @@ pub fn Market.post(edit self, plate: Plate, price: Price) {
   @lots[plate] = Lot { ..@movers_lot(plate), price }
 }
 
+// The mover puts the next building on a lot of their own, and posts a new price for it.
+pub fn Market.build(edit self, plate: Plate, price: Price) -> Building {
+  claim if succeeds {
+    (old @lots)[plate] is some(lot)
+      and lot.owner == @mover()
+      and lot.building.next() == result
+      and @lots[plate] == Lot { ..lot, price, building: result }
+      and every player: Player {
+        (old self).coins(player) - @coins(player)
+          == if player == @mover() { result.cost } else { 0 }
+      }
+  }
+
+  claim @sales == old @sales
+  claim only_changes_lot(old self, self, plate)
+  claim if fails { self == old self }
+
+  lot = @movers_lot(plate)
+  building = lot.building.next() else fail Refusal.fully_built
+  @spend(building.cost)
+  @lots[plate] = Lot { ..lot, price, building }
+  building
+}
+
 spec fn only_changes_lot(before: Market, after: Market, plate: Plate) -> Bool {
   after.heights == before.heights
     and after.turn == before.turn
@@ -156,3 +193,36 @@ pub fn Market.end_turn(edit self) {
 
   @turn += 1
 }
+
+// The fishing is best by the water.
+pub table ground_rent(height: Height) -> Int {
+  1 => 8
+  2 => 6
+  3 => 4
+  4 => 3
+}
+
+// What a lot pays its owner each tide. This takes the lots, so that a player can imagine others.
+pub fn rent(heights: Heights, lots: Lots, plate: Plate) -> Int {
+  lot = lots[plate] else return 0
+  owner = lot.owner else return 0
+  adjoining = shell.neighbors[plate].count(neighbor => owns(lots, owner, neighbor))
+  (ground_rent(heights[plate]) + adjoining) * lot.building.rent_factor
+}
+
+// How many tides of rent a lot counts for in a fortune. Higher ground will last longer.
+pub fn appraisal_factor(height: Height) -> Int { height + 1 }
+
+pub fn Market.holdings(self, player: Player) -> List<Plate> {
+  shell.plates.filter(plate => owns(@lots, player, plate))
+}
+
+pub fn Market.income(self, player: Player) -> Int {
+  @holdings(player).sum(plate => rent(@heights, @lots, plate))
+}
+
+pub fn Market.appraisal(self, player: Player) -> Int {
+  @holdings(player).sum(plate => rent(@heights, @lots, plate) * appraisal_factor(@heights[plate]))
+}
+
+pub fn Market.fortune(self, player: Player) -> Int { @coins(player) + @appraisal(player) }
