@@ -1,5 +1,5 @@
 // A fixed shell for tests.
-import ./market { Market }
+import ./market { Market, Reckoning, Signal, Whim }
 import ./shell { Heights, Plate }
 
 // B2 C2 D2 E2 have height 4, C3 D1 D3 E3 F2 have 3, B1 B3 C1 C4 F1 F3 have 2 and the rest have 1.
@@ -10,3 +10,25 @@ pub fn opening_market() -> Market { Market(heights) }
 pub fn at(name: Str) -> Plate { shell.plate_named(name) else panic("no such plate") }
 
 pub fn names(plates: [Plate]) -> Text { plates.map(plate => shell.name_of(plate)).join(" ") }
+
+pub fn pass(edit market: Market) {
+  _ = market.end_turn(Whim { goes_deeper: false, next_signal: :rise })
+}
+
+pub fn finish_tide(
+  edit market: Market,
+  next_signal: Signal = :rise,
+  goes_deeper: Bool = false,
+) -> Reckoning {
+  loop {
+    if market.end_turn(Whim { goes_deeper, next_signal }) is some(reckoning) { return reckoning }
+  }
+}
+
+// The start of tide 6, with every plate on sale and Moss to move.
+pub fn risen_market(signal: Signal) -> Market {
+  var market = opening_market()
+  for _ in 0..4 { _ = finish_tide(edit market) }
+  _ = finish_tide(edit market, signal)
+  market
+}

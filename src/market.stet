@@ -1,5 +1,6 @@
 // Everything that all the players can see, and the rules for changing it. Nothing here is secret
 // or random.
+import arrays
 import ./shell { Height, Heights, Plate, plate_count }
 
 pub const tide_count = 12
@@ -7,11 +8,13 @@ pub const player_count = 4
 pub const starting_coins = 80
 pub const opening_price = 24
 pub const first_plates = 6
+pub const plates_per_rise = 3
 
 // This is more than anyone can earn in a game.
 pub const max_price = 9999
 
 pub type Price = Int where 0 <= it <= max_price
+pub type PerPlayer = [Int; player_count]
 type Turn = Int where 0 <= it <= tide_count * player_count
 
 pub table Player | title: Str {
@@ -42,14 +45,30 @@ pub type Lots = [Lot?; plate_count]
 
 pub data Sale { tide: Int, plate: Plate, seller: Player?, buyer: Player, price: Price }
 
+// What the turtle shows that it will do when this tide ends.
+pub type Signal = rise | shallow_dive | deep_dive
+
+// What the turtle keeps to itself until a tide ends.
+pub data Whim { goes_deeper: Bool, next_signal: Signal }
+
+// What happened as a tide ended. `washed` has each lot that an owner lost, as it was.
+pub data Reckoning {
+  taxes: PerPlayer,
+  flood_level: Int,
+  surfaced: List<Plate>,
+  washed: List<(Plate, Lot)>,
+  rents: PerPlayer,
+}
+
 pub type Refusal = underwater | already_yours | not_yours | fully_built | too_costly(Int)
 
 pub type Market {
   pub readonly heights: Heights,
   pub readonly lots: Lots = [none; plate_count],
-  pub readonly purses: [Int; player_count] = [starting_coins; player_count],
+  pub readonly purses: PerPlayer = [starting_coins; player_count],
   pub readonly sales: List<Sale> = [],
   pub readonly turn: Turn = 0,
+  pub readonly signal: Signal = :rise,
 }
 
 pub fn Market.new(heights: Heights) -> Market {
@@ -83,6 +102,12 @@ pub fn Market.is_over(self) -> Bool { @turn == tide_count * player_count }
 
 // Whoever went first in one tide goes last in the next, so that each gets first pick as often.
 pub fn mover_at(turn: Size) -> Player { Player.all[(turn / player_count + turn) % player_count] }
+
+pub proof fn everyone_moves_in_every_tide(tides_done: Int, player: Player) {
+  require 0 <= tides_done < tide_count
+
+  claim any seat in 0..player_count { mover_at(tides_done * player_count + seat) == player }
+}
 
 pub fn Market.mover(self) -> Player { mover_at(@turn) }
 
@@ -174,6 +199,7 @@ pub fn Market.build(edit self, plate: Plate, price: Price) -> Building {
 spec fn only_changes_lot(before: Market, after: Market, plate: Plate) -> Bool {
   after.heights == before.heights
     and after.turn == before.turn
+    and after.signal == before.signal
     and every other in 0..plate_count { other == plate or after.lots[other] == before.lots[other] }
 }
 
@@ -186,12 +212,6 @@ fn Market.movers_lot(self, plate: Plate) -> Lot {
 fn Market.spend(edit self, cost: Price) {
   if @coins(@mover()) < cost { fail Refusal.too_costly(cost) }
   @purses[Int(@mover())] -= cost
-}
-
-pub fn Market.end_turn(edit self) {
-  require not @is_over()
-
-  @turn += 1
 }
 
 // The fishing is best by the water.
@@ -226,3 +246,96 @@ pub fn Market.appraisal(self, player: Player) -> Int {
 }
 
 pub fn Market.fortune(self, player: Player) -> Int { @coins(player) + @appraisal(player) }
+
+pub fn Market.posted_total(self, player: Player) -> Int {
+  @lots.sum(slot => if slot is some(lot) and lot.owner == player { lot.price } else { 0 })
+}
+
+pub fn Market.tax(self, player: Player) -> Int {
+  claim is_tax_on(result, @lots, player)
+
+  @posted_total(player).ceil_div(10)
+}
+
+// A tax is a tenth of the prices on the player's lots, rounded up.
+spec fn is_tax_on(tax: Int, lots: Lots, player: Player) -> Bool {
+  posted = lots.sum(slot => if slot is some(lot) and lot.owner == player { lot.price } else { 0 })
+  posted <= 10 * tax < posted + 10
+}
+
+// The greatest height that goes under.
+pub table flood_level(signal: Signal, goes_deeper: Bool) -> Int {
+  :rise         | _     => 0
+  :shallow_dive | false => 1
+  :shallow_dive | true  => 2
+  :deep_dive    | false => 2
+  :deep_dive    | true  => 3
+}
+
+// Passes play on. After a tide's last turn, taxes are paid, the turtle moves, and then the lots
+// that are left pay rent.
+pub fn Market.end_turn(edit self, whim: Whim) -> Reckoning? {
+  require not @is_over()
+
+  claim @turn == old @turn + 1 and @sales == old @sales and @heights == old @heights
+
+  // Until everyone has had a turn, nothing else changes and nothing of the whim shows.
+  claim (result is none) == (@turn % player_count != 0)
+  claim if result is none { self == Market { ..old self, turn: @turn } }
+
+  // Taxes follow the prices that were posted before the turtle moved.
+  claim if result is some(reckoning) {
+    every player: Player {
+      is_tax_on(reckoning.taxes[Int(player)], old @lots, player)
+        and @coins(player) - (old self).coins(player)
+          == reckoning.rents[Int(player)] - reckoning.taxes[Int(player)]
+    }
+  }
+
+  // A dive washes clean exactly the lots that it reaches.
+  claim if result is not none {
+    every plate in 0..plate_count {
+      if (old @lots)[plate] is some(lot) {
+        is_reached = @heights[plate] <= flood_level(old @signal, whim.goes_deeper)
+        @lots[plate] == if is_reached { Lot {} } else { lot }
+      }
+    }
+  }
+
+  // Nobody loses a lot without warning, or ever loses one at the top of the shell.
+  claim every plate in 0..plate_count {
+    if (old @lots)[plate] is some(lot) and (old @signal == :rise or @heights[plate] == 4) {
+      @lots[plate] == lot
+    }
+  }
+
+  @turn += 1
+  if @turn % player_count != 0 { return none }
+
+  taxes = arrays.map(Player.all, player => @tax(player))
+  level = flood_level(@signal, whim.goes_deeper)
+  washed = wash(edit @lots, @heights, level)
+  surfaced = surface(edit @lots, @heights, if @signal == :rise { plates_per_rise } else { 0 })
+  rents = arrays.map(Player.all, player => @income(player))
+  for seat in 0..player_count { @purses[seat] += rents[seat] - taxes[seat] }
+  @signal = whim.next_signal
+  Reckoning { taxes, flood_level: level, surfaced, washed, rents }
+}
+
+// Puts the lots up to this height back on sale, and returns those that had owners.
+fn wash(edit lots: Lots, heights: Heights, level: Int) -> List<(Plate, Lot)> {
+  claim every plate in 0..plate_count {
+    is_washed = (old lots)[plate] is not none and heights[plate] <= level
+    lots[plate] == if is_washed { Lot {} } else { (old lots)[plate] }
+  }
+
+  var washed = List<(Plate, Lot)>()
+  for plate in 0..plate_count {
+    if lots[plate] is some(lot) and heights[plate] <= level {
+      if lot.owner is not none { washed.push((plate, lot)) }
+      lots[plate] = Lot {}
+    }
+  }
+
+  washed
+}

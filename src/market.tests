@@ -1,4 +1,4 @@
-import ./helpers { at, names, opening_market }
+import ./helpers { at, finish_tide, names, opening_market, pass, risen_market }
 
 test "the highest plates are on sale at the start" {
   market = opening_market()
@@ -9,7 +9,7 @@ test "a lot changes hands at its posted price, and each sale is recorded" {
   var market = opening_market()
   _ = market.buy(at("D2"), 50)
   market.post(at("D2"), 80)
-  market.end_turn()
+  pass(edit market)
   _ = market.buy(at("D2"), 7)
   expect market.purses == [136, 0, 80, 80]
   expect market.lots[at("D2")] == Lot { owner: :moss, price: 7 }
@@ -25,7 +25,7 @@ test "what can't be bought or priced" {
   expect market.buy(at("D2"), 1) fails :already_yours
   expect market.buy(at("A1"), 1) fails :underwater
   expect market.post(at("C2"), 1) fails :not_yours
-  market.end_turn()
+  pass(edit market)
   expect market.buy(at("D2"), 1) fails :too_costly(81)
   expect market.post(at("D2"), 1) fails :not_yours
 }
@@ -46,7 +46,7 @@ test "adjoining lots add to the rent, and buildings multiply it" {
   expect market.fortune(:you) == 12 + 4 * 5 + 10 * 4
 
   // The hut goes with the lot, and the block is broken.
-  market.end_turn()
+  pass(edit market)
   _ = market.buy(at("D1"), 90)
   expect (market.income(:you), market.income(:moss)) == (3, 8)
   expect market.build(at("D1"), 90) == :inn
@@ -60,7 +60,7 @@ test "what can't be built" {
   _ = market.buy(at("D2"), 1)
   for _ in 0..2 { _ = market.build(at("D2"), 1) }
   expect market.build(at("D2"), 1) fails :fully_built
-  market.end_turn()
+  pass(edit market)
   for name in ["B2", "C2", "E2"] { _ = market.buy(at(name), 1) }
   expect market.build(at("B2"), 1) fails :too_costly(20)
 }
@@ -69,4 +69,40 @@ test "a posted price adds nothing to a fortune" (price: Price) {
   var market = opening_market()
   _ = market.buy(at("D2"), price)
   expect market.fortune(:you) == 80 - 24 + 15
+}
+
+test "a rise opens the next highest plates, and tax is rounded up once" {
+  var market = opening_market()
+  _ = market.buy(at("D2"), 21)
+  _ = market.buy(at("B2"), 21)
+  reckoning = finish_tide(edit market)
+  expect names(reckoning.surfaced) == "D3 E3 F2"
+  expect (reckoning.taxes, reckoning.rents) == ([5, 0, 0, 0], [6, 0, 0, 0])
+  expect market.coins(:you) == 80 - 48 - 5 + 6
+}
+
+test "a washed lot is still taxed, and pays no rent" {
+  (signal, goes_deeper, lost, rent_paid) = each(
+    (Signal.shallow_dive, false, "A1", 6 + 4),
+    (Signal.shallow_dive, true, "A1 C1", 4),
+    (Signal.deep_dive, false, "A1 C1", 4),
+    (Signal.deep_dive, true, "A1 C1 F2", 0),
+    (Signal.rise, true, "", 8 + 6 + 4),
+  )
+  var market = risen_market(signal)
+  owner = market.mover()
+  for name in ["A1", "C1", "F2"] { _ = market.buy(at(name), 30) }
+  reckoning = finish_tide(edit market, goes_deeper: goes_deeper)
+  expect names(reckoning.washed.map(((plate, _)) => plate)) == lost
+  expect reckoning.washed.all(((plate, _)) => market.lots[plate] == Lot {})
+  expect market.coins(owner) == 80 - 72 - 9 + rent_paid
+}
+
+test "a tax that can't be paid is a debt, and a debtor can't buy" {
+  var market = opening_market()
+  _ = market.buy(at("D2"), max_price)
+  _ = finish_tide(edit market)
+  expect market.coins(:you) == 56 - 1000 + 3
+  while market.mover() != :you { pass(edit market) }
+  expect market.buy(at("C2"), 1) fails :too_costly(24)
 }
