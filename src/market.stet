@@ -9,6 +9,7 @@ pub const starting_coins = 80
 pub const opening_price = 24
 pub const first_plates = 6
 pub const plates_per_rise = 3
+pub const first_dive_tide = 4
 
 // This is more than anyone can earn in a game.
 pub const max_price = 9999
