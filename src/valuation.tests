@@ -1,0 +1,33 @@
+import ./helpers { at, finish_tide, opening_market, risen_market }
+
+fn bare_worth(market: Market, name: Str, outlook: Outlook = Outlook {}) -> Int {
+  outlook.worth(market, :you, at(name), :bare)
+}
+
+test "in the last tide a safe lot is worth one rent and its appraisal, less tax" {
+  var market = opening_market()
+  for _ in 1..tide_count { _ = finish_tide(edit market) }
+  expect Outlook {}.worth(market, :you, at("D2"), :inn) == 49  // (9 + 45) / 1.1
+}
+
+test "a lot is worth more beside your own, and more still to a lover of blocks" {
+  var market = opening_market()
+  _ = market.buy(at("D2"), 30)
+  expect bare_worth(market, "B2") < bare_worth(market, "C2")
+  expect bare_worth(market, "C2") < bare_worth(market, "C2", Outlook { love_of_blocks: 1.5 })
+  expect bare_worth(market, "B2") == bare_worth(market, "B2", Outlook { love_of_blocks: 1.5 })
+}
+
+test "a signal dooms some lots, halves others and spares the rest" {
+  calm = risen_market(:rise)
+  warned = risen_market(:shallow_dive)
+  expect bare_worth(warned, "A1", Outlook { fear: each(0.5, 1.0, 2.0) }) == 0
+  expect (2 * bare_worth(warned, "C1") - bare_worth(calm, "C1")).abs() <= 1
+  expect bare_worth(warned, "F2") == bare_worth(calm, "F2")
+}
+
+test "fear lowers the worth of low ground only" {
+  market = risen_market(:rise)
+  expect bare_worth(market, "A1", Outlook { fear: 2.0 }) < bare_worth(market, "A1")
+  expect bare_worth(market, "D2", Outlook { fear: 2.0 }) == bare_worth(market, "D2")
+}
