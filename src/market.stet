@@ -61,6 +61,10 @@ pub data Reckoning {
   rents: PerPlayer,
 }
 
+// Whatever a player does to a lot, they name its price.
+pub data Action { verb: Verb, plate: Plate, price: Price }
+pub type Verb = buy | build | post
+
 pub type Refusal = underwater | already_yours | not_yours | fully_built | too_costly(Int)
 
 pub type Market {
@@ -112,8 +116,8 @@ pub proof fn everyone_moves_in_every_tide(tides_done: Int, player: Player) {
 
 pub fn Market.mover(self) -> Player { mover_at(@turn) }
 
-pub fn owns(lots: Lots, player: Player, plate: Plate) -> Bool {
-  lots[plate] is some(lot) and lot.owner == player
+pub fn Market.owns(self, player: Player, plate: Plate) -> Bool {
+  @lots[plate] is some(lot) and lot.owner == player
 }
 
 // The mover buys a lot, which its owner can't refuse, and posts a new price for it.
@@ -197,6 +201,14 @@ pub fn Market.build(edit self, plate: Plate, price: Price) -> Building {
   building
 }
 
+pub fn Market.act(edit self, action: Action) {
+  match action.verb {
+    :buy => _ = @buy(action.plate, action.price)
+    :build => _ = @build(action.plate, action.price)
+    :post => @post(action.plate, action.price)
+  }
+}
+
 spec fn only_changes_lot(before: Market, after: Market, plate: Plate) -> Bool {
   after.heights == before.heights
     and after.turn == before.turn
@@ -223,27 +235,25 @@ pub table ground_rent(height: Height) -> Int {
   4 => 3
 }
 
-// What a lot pays its owner each tide. This takes the lots, so that a player can imagine others.
-pub fn rent(heights: Heights, lots: Lots, plate: Plate) -> Int {
-  lot = lots[plate] else return 0
+// What a lot pays its owner each tide.
+pub fn Market.rent(self, plate: Plate) -> Int {
+  lot = @lots[plate] else return 0
   owner = lot.owner else return 0
-  adjoining = shell.neighbors[plate].count(neighbor => owns(lots, owner, neighbor))
-  (ground_rent(heights[plate]) + adjoining) * lot.building.rent_factor
+  adjoining = shell.neighbors[plate].count(neighbor => @owns(owner, neighbor))
+  (ground_rent(@heights[plate]) + adjoining) * lot.building.rent_factor
 }
 
 // How many tides of rent a lot counts for in a fortune. Higher ground will last longer.
 pub fn appraisal_factor(height: Height) -> Int { height + 1 }
 
 pub fn Market.holdings(self, player: Player) -> List<Plate> {
-  shell.plates.filter(plate => owns(@lots, player, plate))
+  shell.plates.filter(plate => @owns(player, plate))
 }
 
-pub fn Market.income(self, player: Player) -> Int {
-  @holdings(player).sum(plate => rent(@heights, @lots, plate))
-}
+pub fn Market.income(self, player: Player) -> Int { @holdings(player).sum(plate => @rent(plate)) }
 
 pub fn Market.appraisal(self, player: Player) -> Int {
-  @holdings(player).sum(plate => rent(@heights, @lots, plate) * appraisal_factor(@heights[plate]))
+  @holdings(player).sum(plate => @rent(plate) * appraisal_factor(@heights[plate]))
 }
 
 pub fn Market.fortune(self, player: Player) -> Int { @coins(player) + @appraisal(player) }

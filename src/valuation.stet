@@ -1,7 +1,7 @@
 // Estimates of what a lot is worth, from the public market alone.
 import ./market {
-  Building, Lot, Lots, Market, Player, Signal, appraisal_factor, first_dive_tide, flood_level,
-  ground_rent, owns, rent, tide_count,
+  Building, Market, Player, Signal, appraisal_factor, first_dive_tide, flood_level, ground_rent,
+  tide_count,
 }
 import ./shell { Height, Plate }
 
@@ -33,23 +33,15 @@ fn Outlook.survival_chance(self, market: Market, height: Height, tide: Int) -> F
   (1.0 - F64(percent) / 100.0).pow(@fear)
 }
 
-// What one coin of rent is worth from now to the final appraisal, if tax is paid on that worth.
-fn Outlook.rent_multiple(self, market: Market, height: Height) -> F64 {
+// What one coin of rent at this height is worth, from now to the final appraisal, if tax is paid on
+// that worth. The rent stops when a dive reaches `lowest`.
+fn Outlook.rent_multiple(self, market: Market, height: Height, lowest: Height) -> F64 {
   var multiple = F64(appraisal_factor(height))
   for tide in reverse market.tide()..tide_count + 1 {
-    multiple = @survival_chance(market, height, tide) * (1.0 + multiple) / 1.1
+    multiple = @survival_chance(market, lowest, tide) * (1.0 + multiple) / 1.1
   }
 
   multiple
-}
-
-// What a player's lots at and around a plate are worth.
-fn Outlook.block_worth(self, market: Market, lots: Lots, player: Player, plate: Plate) -> F64 {
-  (shell.neighbors[plate] + [plate])
-    .filter(near => owns(lots, player, near))
-    .sum(
-      near => F64(rent(market.heights, lots, near)) * @rent_multiple(market, market.heights[near])
-    )
 }
 
 // How much better off a player is with this plate and building than without. That includes the rent
@@ -61,13 +53,20 @@ pub fn Outlook.worth(
   plate: Plate,
   building: Building,
 ) -> Int {
-  var lots = copy market.lots
-  lots[plate] = Lot { owner: player, building }
-  with_lot = @block_worth(market, lots, player, plate)
-  lots[plate] = none
-  gain = with_lot - @block_worth(market, lots, player, plate)
-
   height = market.heights[plate]
-  alone = F64(ground_rent(height) * building.rent_factor) * @rent_multiple(market, height)
-  (alone + @love_of_blocks * (gain - alone)).round().to_int() else panic("a worth is finite")
+  factor = F64(building.rent_factor)
+  alone = F64(ground_rent(height)) * factor * @rent_multiple(market, height, height)
+
+  var from_block = 0.0
+  for neighbor in shell.neighbors[plate] {
+    if market.lots[neighbor] is some(lot) and lot.owner == player {
+      // Two lots only help each other until the lower one is washed.
+      its_height = market.heights[neighbor]
+      lowest = min(height, its_height)
+      from_block += factor * @rent_multiple(market, height, lowest)
+      from_block += F64(lot.building.rent_factor) * @rent_multiple(market, its_height, lowest)
+    }
+  }
+
+  (alone + @love_of_blocks * from_block).round().to_int() else panic("a worth is finite")
 }

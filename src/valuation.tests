@@ -31,3 +31,9 @@ test "fear lowers the worth of low ground only" {
   expect bare_worth(market, "A1", Outlook { fear: 2.0 }) < bare_worth(market, "A1")
   expect bare_worth(market, "D2", Outlook { fear: 2.0 }) == bare_worth(market, "D2")
 }
+
+test "a doomed lot is worth nothing, even beside a safe one" {
+  var market = risen_market(:deep_dive)
+  _ = market.buy(at("B2"), 30)
+  expect Outlook {}.worth(market, market.mover(), at("A1"), :bare) == 0
+}

@@ -1,0 +1,48 @@
+import ./helpers { at, finish_tide, opening_market, pass, risen_market }
+import ./market { Signal }
+
+fn movers_plan(market: Market) -> List<Action> {
+  temperament = temperament_of(market.mover()) else panic("it isn't a rival's turn")
+  temperament.plan(market)
+}
+
+fn buys(plan: [Action], name: Str) -> Bool {
+  plan.any(action => action.verb == :buy and action.plate == at(name))
+}
+
+test "each rival pounces on an underpriced lot, and leaves an overpriced one" {
+  rival = each(Player.moss, Player.vera, Player.gull)
+  (price, is_bought) = each((0, true), (12, true), (40, false))
+  var market = opening_market()
+  _ = market.buy(at("D2"), Price(price))
+  while market.mover() != rival { pass(edit market) }
+  expect buys(movers_plan(market), "D2") == is_bought
+}
+
+test "a rival pays more for a lot that adjoins their own" {
+  (home, is_bought) = each(("C2", true), ("B2", false))
+  var market = opening_market()
+  _ = market.buy(at("D2"), 30)
+  pass(edit market)
+  _ = market.buy(at(home), 30)
+  moss = temperament_of(:moss) else panic("Moss is a rival")
+  deal = moss.deal_at(market, at("D2")) else panic("D2 is for sale")
+  expect (deal.gain > deal.cost) == is_bought
+}
+
+test "a rival buys cheap low ground, unless a dive is signaled" {
+  signal = each(Signal.all)
+  var market = risen_market(signal)
+  _ = market.buy(at("A1"), 3)
+  pass(edit market)
+  expect buys(movers_plan(market), "A1") == (signal == :rise)
+}
+
+test "a rival pays no tax on a doomed lot" {
+  var market = risen_market(:rise)
+  owner = market.mover()
+  _ = market.buy(at("A1"), 30)
+  _ = finish_tide(edit market, :deep_dive)
+  while market.mover() != owner { pass(edit market) }
+  expect movers_plan(market).has(Action { verb: :post, plate: at("A1"), price: 0 })
+}
