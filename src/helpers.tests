@@ -25,10 +25,10 @@ pub fn finish_tide(
   }
 }
 
-// The start of tide 6, with every plate on sale and Moss to move.
+// The start of tide 7, with every plate on sale and Vera to move.
 pub fn risen_market(signal: Signal) -> Market {
   var market = opening_market()
-  for _ in 0..4 { _ = finish_tide(edit market) }
+  for _ in 0..5 { _ = finish_tide(edit market) }
   _ = finish_tide(edit market, signal)
   market
 }

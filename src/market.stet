@@ -5,10 +5,10 @@ import ./shell { Height, Heights, Plate, plate_count }
 
 pub const tide_count = 12
 pub const player_count = 4
-pub const starting_coins = 80
+pub const starting_coins = 60
 pub const opening_price = 24
-pub const first_plates = 6
-pub const plates_per_rise = 3
+pub const first_plates = 9
+pub const plates_per_rise = 2
 pub const first_dive_tide = 4
 
 // This is more than anyone can earn in a game.
@@ -308,7 +308,7 @@ pub fn Market.end_turn(edit self, whim: Whim) -> Reckoning? {
     every plate in 0..plate_count {
       if (old @lots)[plate] is some(lot) {
         is_reached = @heights[plate] <= flood_level(old @signal, whim.goes_deeper)
-        @lots[plate] == if is_reached { Lot {} } else { lot }
+        if is_reached { @lots[plate] == Lot {} } else { lot.owner is none or @lots[plate] == lot }
       }
     }
   }
@@ -316,14 +316,20 @@ pub fn Market.end_turn(edit self, whim: Whim) -> Reckoning? {
   // Nobody loses a lot without warning, or ever loses one at the top of the shell.
   claim every plate in 0..plate_count {
     if (old @lots)[plate] is some(lot) and (old @signal == :rise or @heights[plate] == 4) {
-      @lots[plate] == lot
+      lot.owner is none or @lots[plate] == lot
     }
+  }
+
+  // Nobody gets a lot without buying it.
+  claim every plate in 0..plate_count {
+    if (old @lots)[plate]?.owner is none { @lots[plate]?.owner is none }
   }
 
   @turn += 1
   if @turn % player_count != 0 { return none }
 
   taxes = arrays.map(Player.all, player => @tax(player))
+  mark_down(edit @lots)
   level = flood_level(@signal, whim.goes_deeper)
   washed = wash(edit @lots, @heights, level)
   surfaced = surface(edit @lots, @heights, if @signal == :rise { plates_per_rise } else { 0 })
@@ -331,6 +337,23 @@ pub fn Market.end_turn(edit self, whim: Whim) -> Reckoning? {
   for seat in 0..player_count { @purses[seat] += rents[seat] - taxes[seat] }
   @signal = whim.next_signal
   Reckoning { taxes, flood_level: level, surfaced, washed, rents }
+}
+
+// The harbor takes a quarter off each lot that it hasn't sold.
+fn mark_down(edit lots: Lots) {
+  claim every plate in 0..plate_count {
+    if (old lots)[plate] is some(lot) and lot.owner is none {
+      lots[plate] == Lot { ..lot, price: lot.price * 3 / 4 }
+    } else {
+      lots[plate] == (old lots)[plate]
+    }
+  }
+
+  for plate in 0..plate_count {
+    if lots[plate] is some(lot) and lot.owner is none {
+      lots[plate] = Lot { ..lot, price: lot.price * 3 / 4 }
+    }
+  }
 }
 
 // Puts the lots up to this height back on sale, and returns those that had owners.

@@ -1,32 +1,35 @@
 import ./helpers { at, finish_tide, names, opening_market, pass, risen_market }
 
+fn wealthy(market: Market) -> Market { Market { ..market, purses: [80; 4] } }
+
 test "the highest plates are on sale at the start" {
   market = opening_market()
-  expect names(shell.plates.filter(plate => market.lots[plate] == Lot {})) == "B2 C2 C3 D1 D2 E2"
+  expect names(shell.plates.filter(plate => market.lots[plate] == Lot {}))
+    == "B2 C2 C3 D1 D2 D3 E2 E3 F2"
 }
 
 test "a lot changes hands at its posted price, and each sale is recorded" {
   var market = opening_market()
   _ = market.buy(at("D2"), 50)
-  market.post(at("D2"), 80)
+  market.post(at("D2"), 60)
   pass(edit market)
   _ = market.buy(at("D2"), 7)
-  expect market.purses == [136, 0, 80, 80]
+  expect market.purses == [96, 0, 60, 60]
   expect market.lots[at("D2")] == Lot { owner: :moss, price: 7 }
   expect market.sales == [
     Sale { tide: 1, plate: at("D2"), seller: none, buyer: :you, price: 24 },
-    Sale { tide: 1, plate: at("D2"), seller: :you, buyer: :moss, price: 80 },
+    Sale { tide: 1, plate: at("D2"), seller: :you, buyer: :moss, price: 60 },
   ]
 }
 
 test "what can't be bought or priced" {
   var market = opening_market()
-  _ = market.buy(at("D2"), 81)
+  _ = market.buy(at("D2"), 61)
   expect market.buy(at("D2"), 1) fails :already_yours
   expect market.buy(at("A1"), 1) fails :underwater
   expect market.post(at("C2"), 1) fails :not_yours
   pass(edit market)
-  expect market.buy(at("D2"), 1) fails :too_costly(81)
+  expect market.buy(at("D2"), 1) fails :too_costly(61)
   expect market.post(at("D2"), 1) fails :not_yours
 }
 
@@ -36,7 +39,7 @@ test "first pick passes around the table" {
 }
 
 test "adjoining lots add to the rent, and buildings multiply it" {
-  var market = opening_market()
+  var market = wealthy(opening_market())
   _ = market.buy(at("D2"), 10)
   expect market.income(:you) == 3
   _ = market.buy(at("D1"), 10)
@@ -54,7 +57,7 @@ test "adjoining lots add to the rent, and buildings multiply it" {
 }
 
 test "what can't be built" {
-  var market = opening_market()
+  var market = wealthy(opening_market())
   expect market.build(at("A1"), 1) fails :underwater
   expect market.build(at("D2"), 1) fails :not_yours
   _ = market.buy(at("D2"), 1)
@@ -68,7 +71,7 @@ test "what can't be built" {
 test "a posted price adds nothing to a fortune" (price: Price) {
   var market = opening_market()
   _ = market.buy(at("D2"), price)
-  expect market.fortune(:you) == 80 - 24 + 15
+  expect market.fortune(:you) == 60 - 24 + 15
 }
 
 test "a rise opens the next highest plates, and tax is rounded up once" {
@@ -76,9 +79,9 @@ test "a rise opens the next highest plates, and tax is rounded up once" {
   _ = market.buy(at("D2"), 21)
   _ = market.buy(at("B2"), 21)
   reckoning = finish_tide(edit market)
-  expect names(reckoning.surfaced) == "D3 E3 F2"
+  expect names(reckoning.surfaced) == "B1 B3"
   expect (reckoning.taxes, reckoning.rents) == ([5, 0, 0, 0], [6, 0, 0, 0])
-  expect market.coins(:you) == 80 - 48 - 5 + 6
+  expect market.coins(:you) == 60 - 48 - 5 + 6
 }
 
 test "a washed lot is still taxed, and pays no rent" {
@@ -89,20 +92,29 @@ test "a washed lot is still taxed, and pays no rent" {
     (Signal.deep_dive, true, "A1 C1 F2", 0),
     (Signal.rise, true, "", 8 + 6 + 4),
   )
-  var market = risen_market(signal)
+  var market = wealthy(risen_market(signal))
   owner = market.mover()
   for name in ["A1", "C1", "F2"] { _ = market.buy(at(name), 30) }
+  coins_before = market.coins(owner)
   reckoning = finish_tide(edit market, goes_deeper: goes_deeper)
   expect names(reckoning.washed.map(((plate, _)) => plate)) == lost
   expect reckoning.washed.all(((plate, _)) => market.lots[plate] == Lot {})
-  expect market.coins(owner) == 80 - 72 - 9 + rent_paid
+  expect market.coins(owner) == coins_before - 9 + rent_paid
 }
 
 test "a tax that can't be paid is a debt, and a debtor can't buy" {
   var market = opening_market()
   _ = market.buy(at("D2"), max_price)
   _ = finish_tide(edit market)
-  expect market.coins(:you) == 56 - 1000 + 3
+  expect market.coins(:you) == 36 - 1000 + 3
   while market.mover() != :you { pass(edit market) }
-  expect market.buy(at("C2"), 1) fails :too_costly(24)
+  expect market.buy(at("C2"), 1) fails :too_costly(18)
+}
+
+test "the harbor marks down what it hasn't sold" {
+  var market = opening_market()
+  _ = market.buy(at("D2"), 24)
+  for _ in 0..2 { _ = finish_tide(edit market) }
+  expect ["D2", "C2", "B1", "C1"].filter_map(name => market.lots[at(name)]?.price)
+    == [24, 13, 18, 24]
 }
