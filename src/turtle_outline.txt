@@ -1,0 +1,17 @@
+                                                     .-----._
+      .--._                                           '-.    '-.
+      \    '-.                                                  \
+       '-._  \                                                   |
+
+
+                                                                      .---._
+   .-                                                                    o  \
+ <                                                                           )
+   '-.                                                                   o  /
+                                                                      '---''
+
+
+       _.-'  /                                                   |
+      /    .-'                                                  /
+      '--''                                           .-'   _.-'
+                                                     '-----''
