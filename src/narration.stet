@@ -1,0 +1,111 @@
+// Puts what happens into words.
+import ./game { Event }
+import ./market { Action, Lot, Player, Reckoning, Refusal, Signal, tide_count }
+import ./shell { Plate, name_of }
+
+// Returns a line for each event, except that a run of one player's new prices shares a line.
+pub fn narrate(events: [Event]) -> Text {
+  var lines = List<Text>(), last_poster: Player? = none
+  for event in events {
+    if event is :acted(player, action, _) and action.verb == :post and player == last_poster {
+      lines[lines.size - 1].add(", {name_of(action.plate)} at {action.price}")
+    } else {
+      lines.push(describe(event))
+    }
+
+    last_poster = if event is :acted(player, action, _) and action.verb == :post {
+      player
+    } else {
+      none
+    }
+  }
+
+  lines.join("\n")
+}
+
+fn describe(event: Event) -> Text {
+  match event {
+    :acted(player, action, lot) => describe_action(player, action, lot)
+    :tide_ended(reckoning) => describe_reckoning(reckoning)
+    :tide_began(tide, signal) => "\n=== Tide {tide} of {tide_count} ===\n{announcement(signal)}"
+  }
+}
+
+fn describe_action(player: Player, action: Action, lot: Lot) -> Text {
+  name = name_of(action.plate)
+  match action.verb {
+    :buy => {
+      alarm = if lot.owner == :you { "** " } else { "" }
+      "{alarm}{player.title} bought {name} from {seller_name(lot.owner)} for {lot.price}, and posted it at {action.price}"
+    }
+    :build => {
+      building = lot.building.next() else panic("something was built")
+      article = if building == :inn { "an" } else { "a" }
+      "{player.title} built {article} {building.name} on {name} for {building.cost}, and posted it at {action.price}"
+    }
+    :post => "{player.title} posted {name} at {action.price}"
+  }
+}
+
+fn seller_name(seller: Player?) -> Str {
+  match seller {
+    none => "the harbor"
+    some(:you) => "you"
+    some(rival) => rival.title
+  }
+}
+
+fn describe_reckoning(reckoning: Reckoning) -> Text {
+  var lines: List<Text> = ["Tax:  {per_player(reckoning.taxes)}"]
+  if reckoning.flood_level > 0 {
+    lines.push("THE TURTLE DIVES! The sea covers everything up to height {reckoning.flood_level}.")
+    if reckoning.washed.is_empty() { lines.push("Nobody lost anything.") }
+  } else if reckoning.surfaced.is_empty() {
+    lines.push("The turtle basks in the sun.")
+  } else {
+    lines.push(
+      "The turtle rises, and {reckoning.surfaced.map(plate => name_of(plate)).join(" and ")} come up for sale."
+    )
+  }
+
+  for player in Player.all {
+    losses = reckoning.washed.filter(((_, lot)) => lot.owner == player)
+    if not losses.is_empty() {
+      lines.push(
+        "{player.title} lost {losses.map(((plate, lot)) => describe_loss(plate, lot)).join(", ")}"
+      )
+    }
+  }
+
+  lines.push("Rent: {per_player(reckoning.rents)}")
+  lines.join("\n")
+}
+
+fn describe_loss(plate: Plate, lot: Lot) -> Text {
+  if lot.building == :bare {
+    name_of(plate)
+  } else {
+    "{name_of(plate)} with its {lot.building.name}"
+  }
+}
+
+pub fn per_player(amounts: [Int]) -> Text {
+  Player.all.map(player => "{player.title} {amounts[Int(player)]}").join(", ")
+}
+
+pub table announcement(signal: Signal) -> Str {
+  :rise         => "The turtle is calm, and won't dive this tide."
+  :shallow_dive => "DIVE SIGNAL: a quick breath. Height 1 will be washed, and height 2 may be."
+  :deep_dive    => "DIVE SIGNAL: a deep breath. Heights 1 and 2 will be washed, and height 3 may be."
+}
+
+pub fn explain(refusal: Refusal, plate: Plate, coins: Int) -> Text {
+  name = name_of(plate)
+  match refusal {
+    :underwater => "{name} is still underwater."
+    :already_yours => "{name} is already yours."
+    :not_yours => "{name} isn't yours."
+    :fully_built => "{name} has an inn, and there's no room for more."
+    :too_costly(cost) => "That costs {cost}, and you have {coins}."
+  }
+}

@@ -1,0 +1,39 @@
+import ./helpers { at }
+import ./market { Price, Verb }
+
+fn acted(player: Player, verb: Verb, name: Str, price: Price, lot: Lot = Lot {}) -> Event {
+  :acted(player, Action { verb, plate: at(name), price }, lot)
+}
+
+test "a forced sale of your lot stands out, and new prices share a line" {
+  expect narrate([
+    acted(:moss, :buy, "D2", 30, Lot { owner: :you, price: 9 }),
+    acted(:moss, :build, "C2", 70, Lot { owner: :moss, building: :hut }),
+    acted(:moss, :post, "A1", 1),
+    acted(:moss, :post, "A2", 2),
+    acted(:vera, :post, "B1", 3),
+  ]) == """
+    ** Moss bought D2 from you for 9, and posted it at 30
+    Moss built an inn on C2 for 30, and posted it at 70
+    Moss posted A1 at 1, A2 at 2
+    Vera posted B1 at 3
+    """
+}
+
+test "a dive says who lost what" {
+  reckoning = Reckoning {
+    taxes: [1, 2, 3, 4],
+    flood_level: 2,
+    surfaced: [],
+    washed: [(at("A1"), Lot { owner: :gull, building: :inn }), (at("B1"), Lot { owner: :you })],
+    rents: [5, 6, 7, 8],
+  }
+
+  expect narrate([:tide_ended(reckoning)]) == """
+    Tax:  You 1, Moss 2, Vera 3, Gull 4
+    THE TURTLE DIVES! The sea covers everything up to height 2.
+    You lost B1
+    Gull lost A1 with its inn
+    Rent: You 5, Moss 6, Vera 7, Gull 8
+    """
+}
