@@ -1,0 +1,86 @@
+// The conversation with the player: a line comes in, and some lines go out.
+import ./commands { View }
+import ./game { Game }
+import ./market { Action, Market }
+import ./narration { narrate }
+import ./reports
+import ./shell_map
+
+const help: [u8] = embed "help.txt"
+
+pub type Session { game: Game, has_quit: Bool = false }
+
+pub fn Session.new(seed: Int) -> Session { Session { game: Game(seed) } }
+
+pub fn Session.is_over(self) -> Bool { @has_quit or @game.market.is_over() }
+
+pub fn Session.greeting(self) -> Text {
+  market = @game.market
+  """
+    LOTS ON THE TURTLE
+    Name your own price for each lot that you own. You pay a tenth of it in tax each
+    tide, and anyone may take the lot at that price. The greatest fortune wins.
+
+    {show(market, :help)}
+    {narrate([:tide_began(market.tide(), market.signal)])}
+    {turn_screen(market)}
+    """
+}
+
+pub fn Session.respond(edit self, line: Str) -> Text {
+  require not @is_over()
+
+  command = commands.parse(line) catch mistake { return mistake.message }
+  match command {
+    :act(actions) => @act(actions)
+    :show(view) => show(@game.market, view)
+    :end_turn => @end_turn()
+    :quit => @quit()
+    :nothing => status(@game.market)
+  }
+}
+
+fn Session.act(edit self, actions: [Action]) -> Text {
+  var reply = ""
+  for action in actions {
+    outcome = narrate([@game.act(action)]) catch refusal {
+      narration.explain(refusal, action.plate, @game.market.coins(:you))
+    }
+
+    reply.add("{outcome}\n")
+  }
+
+  reply + status(@game.market)
+}
+
+fn Session.end_turn(edit self) -> Text {
+  news = narrate(@game.end_turn())
+  market = @game.market
+  if market.is_over() {
+    "{news}\n\n{show(market, :map)}\n\n=== Final fortunes ===\n{reports.fortunes(market)}\n{reports.verdict(market)}"
+  } else {
+    "{news}\n{turn_screen(market)}"
+  }
+}
+
+pub fn Session.quit(edit self) -> Text {
+  @has_quit = true
+  "You swim for shore in tide {@game.market.tide()}.\n{reports.fortunes(@game.market)}"
+}
+
+fn show(market: Market, view: View) -> Text {
+  match view {
+    :map => "{shell_map.draw(market)}\n{shell_map.legend}"
+    :fortunes => reports.fortunes(market)
+    :help => help.trim_end().utf8_lossy()
+  }
+}
+
+fn turn_screen(market: Market) -> Text {
+  "\n{show(market, :map)}\nCoins: {narration.per_player(market.purses)}\n{status(market)}"
+}
+
+fn status(market: Market) -> Text {
+  warning = if market.signal == :rise { "" } else { " A DIVE IS COMING." }
+  "Tide {market.tide()}: coins {market.coins(:you)}, rent {market.income(:you)}, tax {market.tax(:you)}.{warning} Your move?"
+}
