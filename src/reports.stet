@@ -1,6 +1,59 @@
 // The tables that the player can ask for.
 import unicode
 import ./market { Market, Player }
+import ./shell { Plate }
+import ./valuation { Outlook }
+
+pub fn all_lots(market: Market) -> Text {
+  lot_table(market, shell.plates.filter(plate => market.lots[plate] is not none))
+}
+
+pub fn your_lots(market: Market) -> Text {
+  holdings = market.holdings(:you)
+  if holdings.is_empty() { return "You have no land. Type lots to look for a bargain." }
+  lot_table(market, holdings)
+}
+
+fn lot_table(market: Market, plates: [Plate]) -> Text {
+  var rows: List<List<Text>> = [
+    ["Lot", "Height", "Owner", "Has", "Rent", "Flood", "Price", "Worth to you", "If you build"],
+  ]
+  for plate in plates {
+    lot = market.lots[plate] else panic("only dry plates are listed")
+    rows.push([
+      shell.name_of(plate),
+      "{market.heights[plate]}",
+      owner_name(lot.owner),
+      if lot.building == :bare { "-" } else { lot.building.name },
+      if lot.owner is none { "-" } else { "{market.rent(plate)}" },
+      "{valuation.flood_percent(market.signal, market.heights[plate])}%",
+      "{lot.price}",
+      "{Outlook {}.worth(market, :you, plate, lot.building)}",
+      lot.building.next().map(next => "{Outlook {}.worth(market, :you, plate, next)}") else "-",
+    ])
+  }
+
+  unicode.format_table(rows, [:left, :right, :left, :left, :right, :right, :right, :right, :right])
+    .trim_end()
+}
+
+fn owner_name(owner: Player?) -> Str { owner?.title else "harbor" }
+
+pub fn sales(market: Market) -> Text {
+  if market.sales.is_empty() { return "Nothing has been sold yet." }
+  var rows: List<List<Text>> = [["Tide", "Lot", "Seller", "Buyer", "Price"]]
+  for sale in market.sales {
+    rows.push([
+      "{sale.tide}",
+      shell.name_of(sale.plate),
+      owner_name(sale.seller),
+      sale.buyer.title,
+      "{sale.price}",
+    ])
+  }
+
+  unicode.format_table(rows, [:right, :left, :left, :left, :right]).trim_end()
+}
 
 pub fn fortunes(market: Market) -> Text {
   var rows: List<List<Text>> = [["", "Lots", "Coins", "Land", "Fortune"]]

@@ -1,4 +1,4 @@
-import ./helpers { at, opening_market, pass }
+import ./helpers { at, finish_tide, opening_market, pass }
 
 test "fortunes are ranked, and the greatest wins" {
   var market = opening_market()
@@ -13,5 +13,33 @@ test "fortunes are ranked, and the greatest wins" {
     Vera     0     60     0       60
     Gull     0     60     0       60
     Moss     1     10    15       25
+    """
+}
+
+test "the record lists each sale in order" {
+  var market = opening_market()
+  expect sales(market) == "Nothing has been sold yet."
+  _ = market.buy(at("D2"), 50)
+  pass(edit market)
+  _ = market.buy(at("D2"), 1)
+  expect sales(market) == """
+    Tide  Lot  Seller  Buyer  Price
+       1  D2   harbor  You       24
+       1  D2   You     Moss      50
+    """
+}
+
+test "the list of lots has every dry one, with its risk and worth" {
+  expect all_lots(opening_market()).lines().size == 1 + 9
+
+  var market = opening_market()
+  for _ in 0..10 { _ = finish_tide(edit market) }
+  _ = finish_tide(edit market, :deep_dive)
+  pass(edit market)
+  for name in ["D2", "F2"] { _ = market.buy(at(name), 15) }
+  expect your_lots(market) == """
+    Lot  Height  Owner  Has  Rent  Flood  Price  Worth to you  If you build
+    D2        4  You    -       3     0%     15            16            33
+    F2        3  You    -       4    50%     15             9            18
     """
 }

@@ -7,6 +7,7 @@ import ./reports
 import ./shell_map
 
 const help: [u8] = embed "help.txt"
+const rules: [u8] = embed "rules.txt"
 
 pub type Session { game: Game, has_quit: Bool = false }
 
@@ -71,13 +72,16 @@ pub fn Session.quit(edit self) -> Text {
 fn show(market: Market, view: View) -> Text {
   match view {
     :map => "{shell_map.draw(market)}\n{shell_map.legend}"
+    :lots => reports.all_lots(market)
+    :sales => reports.sales(market)
     :fortunes => reports.fortunes(market)
+    :rules => rules.trim_end().utf8_lossy()
     :help => help.trim_end().utf8_lossy()
   }
 }
 
 fn turn_screen(market: Market) -> Text {
-  "\n{show(market, :map)}\nCoins: {narration.per_player(market.purses)}\n{status(market)}"
+  "\n{show(market, :map)}\n\n{reports.your_lots(market)}\nCoins: {narration.per_player(market.purses)}\n{status(market)}"
 }
 
 fn status(market: Market) -> Text {

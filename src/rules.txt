@@ -1,0 +1,24 @@
+A game is 12 tides. In each, everyone takes a turn, and whoever went first goes
+last in the next. Then tax is paid, the turtle moves, and what's left pays rent.
+
+PRICES    Anyone may buy any lot at its posted price, and the owner can't
+          refuse. The harbor posts new lots at 24, and takes a quarter off each
+          tide.
+TAX       A tenth of all your posted prices, rounded up. If you can't pay, you
+          go into debt, and can't buy or build until you're out of it.
+RENT      Heights 1, 2, 3 and 4 pay 8, 6, 4 and 3, plus 1 for each adjoining
+          lot of yours. A hut doubles all that, and an inn triples it.
+DIVES     From tide 4, the turtle dives one time in three, but never twice
+          running. It signals as the tide begins, so everyone gets a turn
+          first. A quick breath washes height 1, with even odds of height 2. A
+          deep breath, one dive in four, washes 1 and 2, with even odds of 3. A
+          washed lot is still taxed, loses its building and goes back to the
+          harbor.
+FORTUNE   Your coins, plus 2, 3, 4 or 5 tides of each lot's rent, by its
+          height.
+WORTH     The tables guess what a lot will bring you by the end, after floods
+          and tax. Posting less saves tax, but tempts anyone who has the coins.
+
+Moss dreads the water, and lets low ground go cheap. Vera will overpay for a
+lot beside her own, and underprices a stray one. Gull thinks that the sea won't
+come.
