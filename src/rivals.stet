@@ -31,10 +31,11 @@ pub fn Temperament.plan(self, market: Market) -> List<Action> uses nothing {
   }
 
   // Prices come last, since each deal changes what the lots around it are worth.
-  var actions = deals.map(deal => Action {
-    verb: deal.verb,
-    plate: deal.plate,
-    price: @asking_price(imagined, deal.plate),
+  var actions = deals.map(deal => {
+    // Posting less than they've just paid would let the seller buy the lot back at a profit.
+    paid = deals.filter(other => other.plate == deal.plate).sum(other => other.cost)
+    price = Price(max(@asking_price(imagined, deal.plate), paid))
+    Action { verb: deal.verb, plate: deal.plate, price }
   })
 
   for plate in imagined.holdings(market.mover()) {

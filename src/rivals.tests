@@ -46,3 +46,18 @@ test "a rival pays no tax on a doomed lot" {
   while market.mover() != owner { pass(edit market) }
   expect movers_plan(market).has(Action { verb: :post, plate: at("A1"), price: 0 })
 }
+
+test "a lot that's sold to a rival can't be bought straight back for less" {
+  var market = opening_market()
+  while not market.is_over() {
+    if market.mover() != :you {
+      for action in movers_plan(market) {
+        lot = market.lots[action.plate] else panic("the plan names a dry plate")
+        if action.verb == :buy { expect action.price >= lot.price }
+        market.act(action)
+      }
+    }
+
+    pass(edit market)
+  }
+}
