@@ -3,11 +3,17 @@ import ./game { Event }
 import ./market { Action, Lot, Player, Reckoning, Refusal, Signal, tide_count }
 import ./shell { Plate, name_of }
 
+// A line this long still has room for one more price on an 80-column terminal.
+const longest_open_line = 80 - ", A1 at 9999".size
+
 // Returns a line for each event, except that a run of one player's new prices shares a line.
 pub fn narrate(events: [Event]) -> Text {
   var lines = List<Text>(), last_poster: Player? = none
   for event in events {
-    if event is :acted(player, action, _) and action.verb == :post and player == last_poster {
+    if event is :acted(player, action, _)
+        and action.verb == :post
+        and player == last_poster
+        and lines[lines.size - 1].size <= longest_open_line {
       lines[lines.size - 1].add(", {name_of(action.plate)} at {action.price}")
     } else {
       lines.push(describe(event))

@@ -37,3 +37,10 @@ test "a dive says who lost what" {
     Rent: You 5, Moss 6, Vera 7, Gull 8
     """
 }
+
+test "a long run of prices is split to fit the terminal" {
+  lines = narrate(shell.plates.map(plate => acted(:gull, :post, name_of(plate), 9999)))
+    .lines()
+    .map(line => line.size)
+  expect lines == [70, 70, 70, 70, 22]
+}
