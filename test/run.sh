@@ -1,0 +1,33 @@
+#!/bin/sh
+set -e
+# Plays the built program, $PROGRAM, in an empty folder.
+
+# A whole game, in which a lot that's posted at 1 is snapped up.
+{ echo 'buy D2 1'; echo end; echo sales; echo rules; yes end | head -n 11; } > moves
+"$PROGRAM" --seed 1 < moves > out
+grep -q '^\*\* Moss bought D2 from you for 1,' out
+grep -Eq '^ +1 +D2 +You +Moss +1$' out
+grep -q '^DIVES ' out
+grep -q '^=== Final fortunes ===$' out
+test -z "$(awk 'length > 80' out)"
+
+# A random game is replayed by the seed that it prints last.
+"$PROGRAM" < moves > first
+seed=$(tail -n 1 first | tr -cd 0-9)
+"$PROGRAM" --seed "$seed" < moves > second
+cmp first second
+
+# Bytes that aren't text, a huge line and a very long turn don't stop the game.
+{
+  printf '\377\000\n'
+  head -c 10000000 /dev/zero | tr '\0' x
+  printf '\nbuy D2 1\n'
+  yes 'post D2 9999' | head -n 100000
+  yes end | head -n 12
+} | "$PROGRAM" --seed 1 > out
+test "$(grep -c "^That isn't a command" out)" = 2
+test "$(grep -c '^Tax:  You 1000,' out)" = 12
+
+code=0
+"$PROGRAM" --seed turtle 2> err || code=$?
+test "$code" = 2
