@@ -293,6 +293,7 @@ pub fn Market.end_turn(edit self, whim: Whim) -> Reckoning? {
   // Until everyone has had a turn, nothing else changes and nothing of the whim shows.
   claim (result is none) == (@turn % player_count != 0)
   claim if result is none { self == Market { ..old self, turn: @turn } }
+  claim if result is not none { @signal == whim.next_signal }
 
   // Taxes follow the prices that were posted before the turtle moved.
   claim if result is some(reckoning) {
@@ -313,9 +314,9 @@ pub fn Market.end_turn(edit self, whim: Whim) -> Reckoning? {
     }
   }
 
-  // Nobody loses a lot without warning, or ever loses one at the top of the shell.
+  // Nobody loses a lot that the signal said was safe.
   claim every plate in 0..plate_count {
-    if (old @lots)[plate] is some(lot) and (old @signal == :rise or @heights[plate] == 4) {
+    if (old @lots)[plate] is some(lot) and is_said_safe(old @signal, @heights[plate]) {
       lot.owner is none or @lots[plate] == lot
     }
   }
@@ -337,6 +338,14 @@ pub fn Market.end_turn(edit self, whim: Whim) -> Reckoning? {
   for seat in 0..player_count { @purses[seat] += rents[seat] - taxes[seat] }
   @signal = whim.next_signal
   Reckoning { taxes, flood_level: level, surfaced, washed, rents }
+}
+
+spec fn is_said_safe(signal: Signal, height: Height) -> Bool {
+  match signal {
+    :rise => true
+    :shallow_dive => height >= 3
+    :deep_dive => height == 4
+  }
 }
 
 // The harbor takes a quarter off each lot that it hasn't sold.
