@@ -12,3 +12,12 @@
 4. No rival knows of a dive before it's signaled to everyone, and everyone gets a turn between the signal and the dive.
 5. I only lose a lot by being paid my price, or to a signaled dive that reaches it.
 6. The sales record has every sale, at the price that was paid.
+
+## Other rules
+- The game's numbers (rents, appraisals, odds and turn order) are in src/rules.txt, which `rules` prints.
+- Everyone starts with 60 coins. The 9 highest of the 21 plates start dry, and each rise opens the next 2. A dive opens none, and what it washes is on sale again at once.
+- A price is a whole number from 0 to 9999, which is more than anyone can earn.
+- A turn has any number of actions. A mistyped line does nothing. If one lot on a line is refused, the others still go ahead.
+- Equal fortunes share the win.
+- The end of the input is the same as `quit`. The seed is only printed afterward, since it gives away the dives.
+- In the turn when a rival buys or builds on a lot, they never post it for less than they spent on it.
