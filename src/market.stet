@@ -1,6 +1,5 @@
 // Everything that all the players can see, and the rules for changing it. Nothing here is secret
 // or random.
-import arrays
 import ./shell { Height, Heights, Plate, plate_count }
 
 pub const tide_count = 12
@@ -329,15 +328,19 @@ pub fn Market.end_turn(edit self, whim: Whim) -> Reckoning? {
   @turn += 1
   if @turn % player_count != 0 { return none }
 
-  taxes = arrays.map(Player.all, player => @tax(player))
+  taxes = for_each_player(player => @tax(player))
   mark_down(edit @lots)
   level = flood_level(@signal, whim.goes_deeper)
   washed = wash(edit @lots, @heights, level)
   surfaced = surface(edit @lots, @heights, if @signal == :rise { plates_per_rise } else { 0 })
-  rents = arrays.map(Player.all, player => @income(player))
+  rents = for_each_player(player => @income(player))
   for seat in 0..player_count { @purses[seat] += rents[seat] - taxes[seat] }
   @signal = whim.next_signal
   Reckoning { taxes, flood_level: level, surfaced, washed, rents }
+}
+
+fn for_each_player(amount: fn(Player) -> Int) -> PerPlayer {
+  [amount(:you), amount(:moss), amount(:vera), amount(:gull)]
 }
 
 spec fn is_said_safe(signal: Signal, height: Height) -> Bool {
