@@ -20,4 +20,4 @@
 - A turn has any number of actions. A mistyped line does nothing. If one lot on a line is refused, the others still go ahead.
 - Equal fortunes share the win.
 - The end of the input is the same as `quit`. The seed is only printed afterward, since it gives away the dives.
-- In the turn when a rival buys or builds on a lot, they never post it for less than they spent on it.
+- In the turn when a rival buys or builds on a lot, they post it at least a tenth above what they spent on it.

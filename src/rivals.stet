@@ -32,9 +32,10 @@ pub fn Temperament.plan(self, market: Market) -> List<Action> uses nothing {
 
   // Prices come last, since each deal changes what the lots around it are worth.
   var actions = deals.map(deal => {
-    // Posting less than they've just paid would let the seller buy the lot back at a profit.
+    // If the lot is taken straight away, they should still make their margin on it.
     paid = deals.filter(other => other.plate == deal.plate).sum(other => other.cost)
-    price = Price(max(@asking_price(imagined, deal.plate), paid))
+    least = (paid * (100 + @margin_percent)).ceil_div(100)
+    price = Price(max(@asking_price(imagined, deal.plate), least))
     Action { verb: deal.verb, plate: deal.plate, price }
   })
 

@@ -47,13 +47,13 @@ test "a rival pays no tax on a doomed lot" {
   expect movers_plan(market).has(Action { verb: :post, plate: at("A1"), price: 0 })
 }
 
-test "a lot that's sold to a rival can't be bought straight back for less" {
+test "a lot that's sold to a rival costs at least a tenth more to buy straight back" {
   var market = opening_market()
   while not market.is_over() {
     if market.mover() != :you {
       for action in movers_plan(market) {
         lot = market.lots[action.plate] else panic("the plan names a dry plate")
-        if action.verb == :buy { expect action.price >= lot.price }
+        if action.verb == :buy { expect 10 * action.price >= 11 * lot.price }
         market.act(action)
       }
     }
