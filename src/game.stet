@@ -2,6 +2,7 @@
 import random
 import ./market { Action, Lot, Market, Player, Reckoning, Signal }
 import ./rivals
+import ./rulebook { is_allowed, is_outcome }
 import ./shell
 import ./turtle { Turtle }
 
@@ -21,6 +22,17 @@ pub fn Game.new(seed: Int) -> Game {
 
 // The player and the rivals all act through this.
 pub fn Game.act(edit self, action: Action) -> Event {
+  // Only the rules decide what comes of an action. The turtle has no say, and isn't changed.
+  claim succeeds == is_allowed(old @market, action)
+  claim if succeeds { is_outcome(old @market, action, @market) } else { @market == old @market }
+  claim @turtle == old @turtle
+
+  // The report says who did what, and to which lot.
+  claim if succeeds {
+    (old @market).lots[action.plate] is some(lot)
+      and result == :acted((old @market).mover(), action, lot)
+  }
+
   before = @market.lots[action.plate]
   @market.act(action)
   :acted(@market.mover(), action, before else panic("an action needs a lot"))

@@ -1,5 +1,6 @@
 // Everything that all the players can see, and the rules for changing it. Nothing here is secret
 // or random.
+import ./rulebook { is_allowed, is_outcome, only_changes_lot }
 import ./shell { Height, Heights, Plate, plate_count }
 
 pub const tide_count = 12
@@ -178,6 +179,7 @@ pub fn Market.post(edit self, plate: Plate, price: Price) {
 
 // The mover puts the next building on a lot of their own, and posts a new price for it.
 pub fn Market.build(edit self, plate: Plate, price: Price) -> Building {
+  claim succeeds == is_allowed(old self, Action { verb: :build, plate, price })
   claim if succeeds {
     (old @lots)[plate] is some(lot)
       and lot.owner == @mover()
@@ -201,18 +203,15 @@ pub fn Market.build(edit self, plate: Plate, price: Price) -> Building {
 }
 
 pub fn Market.act(edit self, action: Action) {
+  // An action goes ahead exactly when the rules allow it, and does just what they say.
+  claim succeeds == is_allowed(old self, action)
+  claim if succeeds { is_outcome(old self, action, self) } else { self == old self }
+
   match action.verb {
     :buy => _ = @buy(action.plate, action.price)
     :build => _ = @build(action.plate, action.price)
     :post => @post(action.plate, action.price)
   }
-}
-
-spec fn only_changes_lot(before: Market, after: Market, plate: Plate) -> Bool {
-  after.heights == before.heights
-    and after.turn == before.turn
-    and after.signal == before.signal
-    and every other in 0..plate_count { other == plate or after.lots[other] == before.lots[other] }
 }
 
 fn Market.movers_lot(self, plate: Plate) -> Lot {

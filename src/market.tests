@@ -68,6 +68,19 @@ test "what can't be built" {
   expect market.build(at("B2"), 1) fails :too_costly(20)
 }
 
+test "a building can take the last coin, and no more" {
+  var market = opening_market()
+  _ = market.buy(at("D2"), 1)
+  build = Action { verb: :build, plate: at("D2"), price: 1 }
+  for cost in [20, 30] {
+    market.purses[0] = cost - 1
+    expect market.act(build) fails :too_costly(cost)
+    market.purses[0] = cost
+    market.act(build)
+    expect market.coins(:you) == 0
+  }
+}
+
 test "a posted price adds nothing to a fortune" (price: Price) {
   var market = opening_market()
   _ = market.buy(at("D2"), price)

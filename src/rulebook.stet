@@ -1,0 +1,65 @@
+// The rules of rules.txt and NOTES.md, for claims to use. The numbers are written out again on
+// purpose, so that a slip in the market's tables can't change the rule too.
+import ./market { Action, Lot, Market, Player, Sale }
+import ./shell { Plate, plate_count }
+
+// Whether the mover may take this action.
+pub spec fn is_allowed(market: Market, action: Action) -> Bool {
+  lot = market.lots[action.plate] else return false
+  is_theirs = lot.owner == market.mover()
+  can_pay = cost_of(action, lot) <= market.purses[Int(market.mover())]
+  match action.verb {
+    :buy => not is_theirs and can_pay
+    :build => is_theirs and lot.building != :inn and can_pay
+    :post => is_theirs
+  }
+}
+
+spec fn cost_of(action: Action, lot: Lot) -> Int {
+  match action.verb {
+    :buy => lot.price
+    :build => if lot.building == :bare { 20 } else { 30 }
+    :post => 0
+  }
+}
+
+// Whether `after` is just what the mover's action makes of `before`.
+pub spec fn is_outcome(before: Market, action: Action, after: Market) -> Bool {
+  was = before.lots[action.plate] else return false
+  lot = after.lots[action.plate] else return false
+  mover = before.mover()
+  is_sale = action.verb == :buy
+  sale = Sale {
+    tide: before.tide(),
+    plate: action.plate,
+    seller: was.owner,
+    buyer: mover,
+    price: was.price,
+  }
+
+  has_right_building = if action.verb == :build {
+    (was.building, lot.building) is (:bare, :hut) | (:hut, :inn)
+  } else {
+    lot.building == was.building
+  }
+
+  is_paid_for = every player: Player {
+    paid = if player == mover { cost_of(action, was) } else { 0 }
+    received = if is_sale and player == was.owner { was.price } else { 0 }
+    after.purses[Int(player)] == before.purses[Int(player)] - paid + received
+  }
+
+  lot.owner == mover
+    and lot.price == action.price
+    and has_right_building
+    and is_paid_for
+    and after.sales == (if is_sale { before.sales + [sale] } else { before.sales })
+    and only_changes_lot(before, after, action.plate)
+}
+
+pub spec fn only_changes_lot(before: Market, after: Market, plate: Plate) -> Bool {
+  after.heights == before.heights
+    and after.turn == before.turn
+    and after.signal == before.signal
+    and every other in 0..plate_count { other == plate or after.lots[other] == before.lots[other] }
+}
