@@ -1,11 +1,15 @@
 import ./market { Sale }
 import ./rivals { Temperament }
+import ./shell { Heights, Plate }
 import ./valuation { Outlook }
+
+data Deed { owner: Player, price: Int, times_built: Int }
 
 // An onlooker, who keeps their own books from what's announced, by the rules in NOTES.md.
 type Auditor {
+  heights: Heights,
   coins: [Int; 4] = [60; 4],
-  deeds: Map<Int, (Player, Int)> = Map(),
+  deeds: Map<Plate, Deed> = Map(),
   sales: List<Sale> = [],
   tide: Int = 1,
   is_warned: Bool = false,
@@ -14,18 +18,7 @@ type Auditor {
 fn Auditor.hear(edit self, event: Event) {
   match event {
     :acted(player, action, lot) => @hear_action(player, action, lot)
-    :tide_ended(reckoning) => {
-      var posted = [0; 4]
-      for _, (owner, price) in @deeds { posted[Int(owner)] += price }
-      for seat in 0..4 {
-        @coins[seat] += reckoning.rents[seat] - (posted[seat] + 9) / 10
-      }
-
-      for (plate, _) in reckoning.washed {
-        expect @is_warned
-        expect @deeds.swap_remove(plate) is not none
-      }
-    }
+    :tide_ended(reckoning) => @hear_reckoning(reckoning)
     :tide_began(_, signal) => {
       @tide += 1
       @is_warned = signal != :rise
@@ -33,11 +26,33 @@ fn Auditor.hear(edit self, event: Event) {
   }
 }
 
+fn Auditor.hear_reckoning(edit self, reckoning: Reckoning) {
+  var posted = [0; 4], rents = [0; 4]
+  for _, deed in @deeds { posted[Int(deed.owner)] += deed.price }
+  for (plate, _) in reckoning.washed {
+    expect @is_warned
+    expect @deeds.swap_remove(plate) is not none
+  }
+
+  for plate, deed in @deeds { rents[Int(deed.owner)] += @rent(plate, deed) }
+  expect reckoning.rents == rents
+  for seat in 0..4 { @coins[seat] += rents[seat] - (posted[seat] + 9) / 10 }
+}
+
+fn Auditor.rent(self, plate: Plate, deed: Deed) -> Int {
+  adjoining = shell.neighbors[plate].count(other => @deeds.get(other)?.owner == deed.owner)
+  ([8, 6, 4, 3][@heights[plate] - 1] + adjoining) * (1 + deed.times_built)
+}
+
 fn Auditor.hear_action(edit self, player: Player, action: Action, lot: Lot) {
-  expect @deeds.get(action.plate) == lot.owner.map(owner => (owner, Int(lot.price)))
+  deed = @deeds.get(action.plate)
+  var times_built = deed?.times_built else 0
+  expect deed.map(held => (held.owner, held.price))
+    == lot.owner.map(owner => (owner, Int(lot.price)))
   expect (lot.owner == player) == (action.verb != :buy)
   if action.verb == :build {
-    @coins[Int(player)] -= if lot.building == :bare { 20 } else { 30 }
+    @coins[Int(player)] -= [20, 30][times_built]
+    times_built += 1
   }
 
   if action.verb == :buy {
@@ -53,11 +68,12 @@ fn Auditor.hear_action(edit self, player: Player, action: Action, lot: Lot) {
   }
 
   expect action.verb == :post or @coins[Int(player)] >= 0
-  @deeds[action.plate] = (player, action.price)
+  @deeds[action.plate] = Deed { owner: player, price: action.price, times_built }
 }
 
 test "the books balance, whatever the player tries" (seed: u32, turns: List<List<Action>>) {
-  var game = Game(seed), auditor = Auditor {}
+  var game = Game(seed)
+  var auditor = Auditor { heights: game.market.heights }
   for tide in 1..=12 {
     expect (game.market.tide(), game.market.mover()) == (tide, :you)
     if turns.get(tide - 1) is some(actions) {
@@ -70,7 +86,7 @@ test "the books balance, whatever the player tries" (seed: u32, turns: List<List
     expect game.market.purses == auditor.coins
     expect game.market.sales == auditor.sales
     for plate in shell.plates {
-      expect game.market.lots[plate]?.owner == auditor.deeds.get(plate).map(deed => deed.0)
+      expect game.market.lots[plate]?.owner == auditor.deeds.get(plate)?.owner
     }
   }
 

@@ -1,6 +1,6 @@
 // Everything that all the players can see, and the rules for changing it. Nothing here is secret
 // or random.
-import ./rulebook { is_allowed, is_outcome, only_changes_lot }
+import ./rulebook { income_due, is_allowed, is_outcome, land_value, only_changes_lot, rent_due }
 import ./shell { Height, Heights, Plate, plate_count }
 
 pub const tide_count = 12
@@ -235,6 +235,8 @@ pub table ground_rent(height: Height) -> Int {
 
 // What a lot pays its owner each tide.
 pub fn Market.rent(self, plate: Plate) -> Int {
+  claim result == rent_due(@lots, @heights, plate)
+
   lot = @lots[plate] else return 0
   owner = lot.owner else return 0
   adjoining = shell.neighbors[plate].count(neighbor => @owns(owner, neighbor))
@@ -248,13 +250,23 @@ pub fn Market.holdings(self, player: Player) -> List<Plate> {
   shell.plates.filter(plate => @owns(player, plate))
 }
 
-pub fn Market.income(self, player: Player) -> Int { @holdings(player).sum(plate => @rent(plate)) }
+pub fn Market.income(self, player: Player) -> Int {
+  claim result == income_due(@lots, @heights, player)
+
+  @holdings(player).sum(plate => @rent(plate))
+}
 
 pub fn Market.appraisal(self, player: Player) -> Int {
+  claim result == land_value(@lots, @heights, player)
+
   @holdings(player).sum(plate => @rent(plate) * appraisal_factor(@heights[plate]))
 }
 
-pub fn Market.fortune(self, player: Player) -> Int { @coins(player) + @appraisal(player) }
+pub fn Market.fortune(self, player: Player) -> Int {
+  claim result == @purses[Int(player)] + land_value(@lots, @heights, player)
+
+  @coins(player) + @appraisal(player)
+}
 
 pub fn Market.posted_total(self, player: Player) -> Int {
   @lots.sum(slot => if slot is some(lot) and lot.owner == player { lot.price } else { 0 })
@@ -299,6 +311,20 @@ pub fn Market.end_turn(edit self, whim: Whim) -> Reckoning? {
       is_tax_on(reckoning.taxes[Int(player)], old @lots, player)
         and @coins(player) - (old self).coins(player)
           == reckoning.rents[Int(player)] - reckoning.taxes[Int(player)]
+    }
+  }
+
+  // Rent is paid on what's left after the turtle has moved.
+  claim if result is some(reckoning) {
+    every player: Player {
+      reckoning.rents[Int(player)] == income_due(@lots, @heights, player)
+    }
+  }
+
+  // So a tide never costs anyone more than their tax.
+  claim if result is some(reckoning) {
+    every player: Player {
+      (old self).coins(player) - @coins(player) <= reckoning.taxes[Int(player)]
     }
   }
 

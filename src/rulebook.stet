@@ -1,7 +1,7 @@
 // The rules of rules.txt and NOTES.md, for claims to use. The numbers are written out again on
 // purpose, so that a slip in the market's tables can't change the rule too.
-import ./market { Action, Lot, Market, Player, Sale }
-import ./shell { Plate, plate_count }
+import ./market { Action, Lot, Lots, Market, Player, Sale }
+import ./shell { Heights, Plate, plate_count }
 
 // Whether the mover may take this action.
 pub spec fn is_allowed(market: Market, action: Action) -> Bool {
@@ -62,4 +62,32 @@ pub spec fn only_changes_lot(before: Market, after: Market, plate: Plate) -> Boo
     and after.turn == before.turn
     and after.signal == before.signal
     and every other in 0..plate_count { other == plate or after.lots[other] == before.lots[other] }
+}
+
+// What a plate pays its owner each tide.
+pub spec fn rent_due(lots: Lots, heights: Heights, plate: Plate) -> Int {
+  claim result >= 0
+
+  lot = lots[plate] else return 0
+  if lot.owner is none { return 0 }
+  adjoining = shell.neighbors[plate].count(other => lots[other]?.owner == lot.owner)
+  bare_rent = [8, 6, 4, 3][heights[plate] - 1] + adjoining
+  match lot.building {
+    :bare => bare_rent
+    :hut => 2 * bare_rent
+    :inn => 3 * bare_rent
+  }
+}
+
+pub spec fn income_due(lots: Lots, heights: Heights, player: Player) -> Int {
+  plates_of(lots, player).sum(plate => rent_due(lots, heights, plate))
+}
+
+// What the player's land adds to their fortune.
+pub spec fn land_value(lots: Lots, heights: Heights, player: Player) -> Int {
+  plates_of(lots, player).sum(plate => rent_due(lots, heights, plate) * (heights[plate] + 1))
+}
+
+spec fn plates_of(lots: Lots, player: Player) -> [Plate] {
+  shell.plates.filter(plate => lots[plate]?.owner == player)
 }

@@ -3,12 +3,29 @@ fn neighbor_names(name: Str) -> Text {
   neighbors[plate].map(neighbor => name_of(neighbor)).join(" ")
 }
 
-test "plates adjoin along their edges" {
-  expect neighbor_names("D2") == "C2 C3 D1 D3 E2 E3"
-  expect neighbor_names("A1") == "A2 B1 B2"
-  expect neighbor_names("C1") == "B1 C2 D1"
-  expect neighbor_names("D3") == "C3 C4 D2 E3 E4"
-  expect neighbor_names("G2") == "F2 F3 G1"
+// Plates adjoin along their edges. These were read off the map in test/map.txt.
+test neighbor_names {
+  "A1" => "A2 B1 B2"
+  "A2" => "A1 B2 B3"
+  "B1" => "A1 B2 C1 C2"
+  "B2" => "A1 A2 B1 B3 C2 C3"
+  "B3" => "A2 B2 C3 C4"
+  "C1" => "B1 C2 D1"
+  "C2" => "B1 B2 C1 C3 D1 D2"
+  "C3" => "B2 B3 C2 C4 D2 D3"
+  "C4" => "B3 C3 D3"
+  "D1" => "C1 C2 D2 E1 E2"
+  "D2" => "C2 C3 D1 D3 E2 E3"
+  "D3" => "C3 C4 D2 E3 E4"
+  "E1" => "D1 E2 F1"
+  "E2" => "D1 D2 E1 E3 F1 F2"
+  "E3" => "D2 D3 E2 E4 F2 F3"
+  "E4" => "D3 E3 F3"
+  "F1" => "E1 E2 F2 G1"
+  "F2" => "E2 E3 F1 F3 G1 G2"
+  "F3" => "E3 E4 F2 G2"
+  "G1" => "F1 F2 G2"
+  "G2" => "F2 F3 G1"
 }
 
 test "each plate is found by its name, in either case" (plate: Plate) {
