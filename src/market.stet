@@ -1,6 +1,9 @@
 // Everything that all the players can see, and the rules for changing it. Nothing here is secret
 // or random.
-import ./rulebook { income_due, is_allowed, is_outcome, land_value, only_changes_lot, rent_due }
+import ./rulebook {
+  income_due, is_allowed, is_outcome, is_said_doomed, is_said_safe, is_tax_on, land_value,
+  only_changes_lot, rent_due, robs_nobody,
+}
 import ./shell { Height, Heights, Plate, plate_count }
 
 pub const tide_count = 12
@@ -75,6 +78,14 @@ pub type Market {
   pub readonly turn: Turn = 0,
   pub readonly signal: Signal = :rise,
 }
+  // These bind any method that's added later, too.
+  claim every method { robs_nobody(old self, self) }
+  claim every method { (old @sales).is_prefix_of(@sales) }
+  // No turn is skipped, and a signal stands for its whole tide.
+  claim every method { 0 <= @turn - old @turn <= 1 }
+  claim every method {
+    @signal == old @signal or (@turn > old @turn and @turn % player_count == 0)
+  }
 
 pub fn Market.new(heights: Heights) -> Market {
   var market = Market { heights }
@@ -278,12 +289,6 @@ pub fn Market.tax(self, player: Player) -> Int {
   @posted_total(player).ceil_div(10)
 }
 
-// A tax is a tenth of the prices on the player's lots, rounded up.
-spec fn is_tax_on(tax: Int, lots: Lots, player: Player) -> Bool {
-  posted = lots.sum(slot => if slot is some(lot) and lot.owner == player { lot.price } else { 0 })
-  posted <= 10 * tax < posted + 10
-}
-
 // The greatest height that goes under.
 pub table flood_level(signal: Signal, goes_deeper: Bool) -> Int {
   :rise         | _     => 0
@@ -345,6 +350,29 @@ pub fn Market.end_turn(edit self, whim: Whim) -> Reckoning? {
     }
   }
 
+  // No lot is spared that the signal said would be washed.
+  claim if result is not none {
+    every plate in 0..plate_count {
+      if (old @lots)[plate] is not none and is_said_doomed(old @signal, @heights[plate]) {
+        @lots[plate] == Lot {}
+      }
+    }
+  }
+
+  // The report has the sea's real level, and just the lots that owners lost.
+  claim if result is some(reckoning) {
+    reckoning.flood_level == flood_level(old @signal, whim.goes_deeper)
+  }
+
+  claim if result is some(reckoning) {
+    every plate: Plate {
+      every lot: Lot {
+        reckoning.washed.has((plate, lot))
+          == (lot.owner is not none and (old @lots)[plate] == lot and @lots[plate] != lot)
+      }
+    }
+  }
+
   // Nobody gets a lot without buying it.
   claim every plate in 0..plate_count {
     if (old @lots)[plate]?.owner is none { @lots[plate]?.owner is none }
@@ -366,14 +394,6 @@ pub fn Market.end_turn(edit self, whim: Whim) -> Reckoning? {
 
 fn for_each_player(amount: fn(Player) -> Int) -> PerPlayer {
   [amount(:you), amount(:moss), amount(:vera), amount(:gull)]
-}
-
-spec fn is_said_safe(signal: Signal, height: Height) -> Bool {
-  match signal {
-    :rise => true
-    :shallow_dive => height >= 3
-    :deep_dive => height == 4
-  }
 }
 
 // The harbor takes a quarter off each lot that it hasn't sold.
@@ -400,8 +420,26 @@ fn wash(edit lots: Lots, heights: Heights, level: Int) -> List<(Plate, Lot)> {
     lots[plate] == if is_washed { Lot {} } else { (old lots)[plate] }
   }
 
+  claim every plate: Plate {
+    every lot: Lot {
+      result.has((plate, lot))
+        == (lot.owner is not none and (old lots)[plate] == lot and heights[plate] <= level)
+    }
+  }
+
   var washed = List<(Plate, Lot)>()
   for plate in 0..plate_count {
+    invariant every other in plate..plate_count { lots[other] == (old lots)[other] }
+    invariant every other: Plate {
+      every lot: Lot {
+        washed.has((other, lot))
+          == (other < plate
+            and lot.owner is not none
+            and (old lots)[other] == lot
+            and heights[other] <= level)
+      }
+    }
+
     if lots[plate] is some(lot) and heights[plate] <= level {
       if lot.owner is not none { washed.push((plate, lot)) }
       lots[plate] = Lot {}

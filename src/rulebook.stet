@@ -1,7 +1,7 @@
 // The rules of rules.txt and NOTES.md, for claims to use. The numbers are written out again on
 // purpose, so that a slip in the market's tables can't change the rule too.
-import ./market { Action, Lot, Lots, Market, Player, Sale }
-import ./shell { Heights, Plate, plate_count }
+import ./market { Action, Lot, Lots, Market, Player, Sale, Signal }
+import ./shell { Height, Heights, Plate, plate_count }
 
 // Whether the mover may take this action.
 pub spec fn is_allowed(market: Market, action: Action) -> Bool {
@@ -90,4 +90,46 @@ pub spec fn land_value(lots: Lots, heights: Heights, player: Player) -> Int {
 
 spec fn plates_of(lots: Lots, player: Player) -> [Plate] {
   shell.plates.filter(plate => lots[plate]?.owner == player)
+}
+
+// A tax is a tenth of the prices on the player's lots, rounded up.
+pub spec fn is_tax_on(tax: Int, lots: Lots, player: Player) -> Bool {
+  posted = lots.sum(slot => if slot is some(lot) and lot.owner == player { lot.price } else { 0 })
+  posted <= 10 * tax < posted + 10
+}
+
+pub spec fn is_said_safe(signal: Signal, height: Height) -> Bool {
+  match signal {
+    :rise => true
+    :shallow_dive => height >= 3
+    :deep_dive => height == 4
+  }
+}
+
+pub spec fn is_said_doomed(signal: Signal, height: Height) -> Bool {
+  match signal {
+    :rise => false
+    :shallow_dive => height == 1
+    :deep_dive => height <= 2
+  }
+}
+
+// An owner only loses a lot by being paid their price in a recorded sale, or as a tide ends whose
+// signal put the lot at risk.
+pub spec fn robs_nobody(before: Market, after: Market) -> Bool {
+  every plate in 0..plate_count {
+    if before.lots[plate] is some(lot)
+        and lot.owner is some(owner)
+        and after.lots[plate]?.owner != owner {
+      is_sold = after.purses[Int(owner)] == before.purses[Int(owner)] + lot.price
+        and after.sales.size > before.sales.size
+        and after.sales.last() is some(sale)
+        and sale.plate == plate
+        and sale.seller == owner
+        and sale.price == lot.price
+      is_washed =
+        after.tide() > before.tide() and not is_said_safe(before.signal, before.heights[plate])
+      is_sold or is_washed
+    }
+  }
 }
