@@ -1,18 +1,15 @@
 // A whole game: the public market, the secret turtle and the rivals' turns.
 import random
-import ./market { Action, Lot, Market, Player, Reckoning, Signal }
-import ./rivals
+import ./fair_play
+import ./market { Action, Market, Whim, mover_at }
 import ./rulebook { is_allowed, is_outcome }
 import ./shell
+import ./turns { Event, reports_action }
 import ./turtle { Turtle }
 
 pub type Game { pub readonly market: Market, turtle: Turtle }
-
-// What to tell the player. `lot` is as it was before the action.
-pub type Event =
-  | acted(player: Player, action: Action, lot: Lot)
-  | tide_ended(Reckoning)
-  | tide_began(tide: Int, signal: Signal)
+  // The player can never act for a rival.
+  claim @market.is_over() or @market.mover() == :you
 
 pub fn Game.new(seed: Int) -> Game {
   // With separate streams, the shell that everyone sees is no clue to the dives.
@@ -20,51 +17,72 @@ pub fn Game.new(seed: Int) -> Game {
   Game { market: Market(shell.random_heights(edit shell_rng)), turtle: Turtle.new(edit turtle_rng) }
 }
 
-// The player and the rivals all act through this.
 pub fn Game.act(edit self, action: Action) -> Event {
   // Only the rules decide what comes of an action. The turtle has no say, and isn't changed.
   claim succeeds == is_allowed(old @market, action)
   claim if succeeds { is_outcome(old @market, action, @market) } else { @market == old @market }
   claim @turtle == old @turtle
+  claim if succeeds { reports_action(result, old @market, action) }
 
-  // The report says who did what, and to which lot.
-  claim if succeeds {
-    (old @market).lots[action.plate] is some(lot)
-      and result == :acted((old @market).mover(), action, lot)
-  }
-
-  before = @market.lots[action.plate]
-  @market.act(action)
-  :acted(@market.mover(), action, before else panic("an action needs a lot"))
+  turns.act(edit @market, action)
 }
 
-// What the rival whose turn it is will do, or none on the player's turn.
-pub fn Game.rival_plan(self) -> List<Action>? {
-  (try rivals.temperament_of(@market.mover())).plan(@market)
-}
+fn Game.coming_whim(self) -> Whim {
+  require not @market.is_over()
 
-// Whatever the turtle has in store, a rival plays the same way in the same market.
-pub proof fn rivals_know_no_secret(a: Game, b: Game) {
-  require a.market == b.market
-
-  claim a.rival_plan() == b.rival_plan()
+  @turtle.whim_at_end_of(@market.tide())
 }
 
 // Ends the player's turn, and plays on until their next one or the end of the game.
 pub fn Game.end_turn(edit self) -> List<Event> {
   require not @market.is_over()
 
+  // Each rival plays out their whole turn, and the player is told all that happens, in order.
+  claim fair_play.leads_to(old @market, old @coming_whim(), @market, result)
+
+  // Just one tide ends, so the player has a turn in every tide too.
+  claim @market.tide() == old @market.tide() + 1
+  claim @turtle == old @turtle
+
+  whim = @coming_whim()
   var events = List<Event>()
   loop {
-    if @market.end_turn(@turtle.whim_at_end_of(@market.tide())) is some(reckoning) {
+    invariant not @market.is_over()
+    invariant old @market.turn <= @market.turn
+    invariant every turn in old @market.turn + 1..=@market.turn { mover_at(turn) != :you }
+    invariant fair_play.leads_to(old @market, whim, @market, events)
+
+    if @market.end_turn(whim) is some(reckoning) {
       events.push(:tide_ended(reckoning))
       if @market.is_over() { return events }
       events.push(:tide_began(@market.tide(), @market.signal))
     }
 
-    plan = @rival_plan() else return events
-    for action in plan {
-      events.push(@act(action) catch _ { panic("a rival's plan is legal") })
-    }
+    events.append(turns.play_rival(edit @market) else return events)
   }
+}
+
+// Ends the player's turn in two games that differ only in their turtles. Nothing calls this.
+pub fn rivals_know_no_secret(edit a: Game, edit b: Game) -> ProofOnly<Bool> {
+  require not a.market.is_over()
+  proved require identical(a.market, b.market)
+
+  // The rivals do the same until the tide ends. If both turtles then make the same move and give
+  // the same signal, they go on doing the same, whatever else the turtles have in store.
+  claim result
+
+  spec start = a.market
+  (a_whim, b_whim) = (a.coming_whim(), b.coming_whim())
+  (a_events, b_events) = (a.end_turn(), b.end_turn())
+  proof fair_play.plays_agree(
+    start,
+    a_whim,
+    a.market.turn - start.turn,
+    b_whim,
+    b.market.turn - start.turn,
+  )
+  proof_only(
+    fair_play.agree_until_tide_ends(a_events, b_events)
+      and (a_whim != b_whim or (a_events == b_events and a.market == b.market))
+  )
 }

@@ -1,4 +1,4 @@
-import ./market { Sale }
+import ./market { Lot, Player, Reckoning, Sale, Signal }
 import ./rivals { Temperament }
 import ./shell { Heights, Plate }
 import ./valuation { Outlook }
@@ -91,6 +91,28 @@ test "the books balance, whatever the player tries" (seed: u32, turns: List<List
   }
 
   expect game.market.is_over()
+}
+
+fn until_tide_ends(events: [Event]) -> [Event] {
+  events[..events.find_where(event => event is :tide_ended(_)) else panic("a tide ends")]
+}
+
+test "rivals answer a signal in the same way, however deep the dive will be" {
+  var signals_tried = Set<Signal>()
+  for seed in 0..30 {
+    var game = Game(seed)
+    while not game.market.is_over() {
+      var twin = Game { market: game.market, turtle: Game(seed + 1).turtle }
+      signal = game.market.signal
+      do_depths_differ = game.coming_whim().goes_deeper != twin.coming_whim().goes_deeper
+      (events, twin_events) = (game.end_turn(), twin.end_turn())
+      moves = until_tide_ends(events)
+      expect moves == until_tide_ends(twin_events)
+      if do_depths_differ and not moves.is_empty() { signals_tried.add(signal) }
+    }
+  }
+
+  expect signals_tried.size == 3
 }
 
 test "a careful player often wins, as does each rival, and lots change hands" {

@@ -307,7 +307,7 @@ pub fn Market.end_turn(edit self, whim: Whim) -> Reckoning? {
 
   // Until everyone has had a turn, nothing else changes and nothing of the whim shows.
   claim (result is none) == (@turn % player_count != 0)
-  claim if result is none { self == Market { ..old self, turn: @turn } }
+  claim if result is none { identical(self, Market { ..old self, turn: @turn }) }
   claim if result is not none { @signal == whim.next_signal }
 
   // Taxes follow the prices that were posted before the turtle moved.

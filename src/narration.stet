@@ -1,7 +1,7 @@
 // Puts what happens into words.
-import ./game { Event }
 import ./market { Action, Lot, Player, Reckoning, Refusal, Signal, tide_count }
 import ./shell { Plate, name_of }
+import ./turns { Event }
 
 // A line this long still has room for one more price on an 80-column terminal.
 const longest_open_line = 80 - ", A1 at 9999".size

@@ -1,0 +1,55 @@
+// Takes turns in the public market. The limits in package.stet keep the turtle out of here.
+import ./market { Action, Lot, Market, Player, Reckoning, Signal }
+import ./rivals
+import ./rulebook { is_allowed, is_outcome }
+
+// What to tell the player. `lot` is as it was before the action.
+pub type Event =
+  | acted(player: Player, action: Action, lot: Lot)
+  | tide_ended(Reckoning)
+  | tide_began(tide: Int, signal: Signal)
+
+// The player and the rivals all act through this.
+pub fn act(edit market: Market, action: Action) -> Event {
+  claim succeeds == is_allowed(old market, action)
+  claim if succeeds { is_outcome(old market, action, market) } else { market == old market }
+  claim if succeeds { reports_action(result, old market, action) }
+
+  before = market.lots[action.plate]
+  market.act(action)
+  :acted(market.mover(), action, before else panic("an action needs a lot"))
+}
+
+// The event says who did what, and to which lot.
+pub spec fn reports_action(event: Event, before: Market, action: Action) -> Bool {
+  before.lots[action.plate] is some(lot) and event == :acted(before.mover(), action, lot)
+}
+
+// What the rival whose turn it is will do, or none on the player's turn.
+fn rival_plan(market: Market) -> List<Action>? {
+  (try rivals.temperament_of(market.mover())).plan(market)
+}
+
+// Plays the turn of the rival who is to move. Returns none on the player's turn.
+pub fn play_rival(edit market: Market) -> List<Event>? {
+  claim (result is none) == ((old market).mover() == :you)
+  claim if result is none { market == old market }
+  claim market.turn == old market.turn and market.signal == old market.signal
+
+  // The rival does all that they planned, in order, and nothing else.
+  claim if result is some(events) {
+    rival_plan(old market) is some(plan)
+      and events.size == plan.size
+      and every at, event in events {
+        event is :acted(player, action, _) and player == market.mover() and action == plan[at]
+      }
+  }
+
+  plan = try rival_plan(market)
+  var events = List<Event>()
+  for action in plan {
+    events.push(act(edit market, action) catch _ { panic("a rival's plan is legal") })
+  }
+
+  events
+}
