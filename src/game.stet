@@ -12,6 +12,8 @@ pub type Game { pub readonly market: Market, turtle: Turtle }
   claim @market.is_over() or @market.mover() == :you
 
 pub fn Game.new(seed: Int) -> Game {
+  claim result.market.turn == 0 and result.market.signal == :rise
+
   // With separate streams, the shell that everyone sees is no clue to the dives.
   var shell_rng = random.stream(seed, 0), turtle_rng = random.stream(seed, 1)
   Game { market: Market(shell.random_heights(edit shell_rng)), turtle: Turtle.new(edit turtle_rng) }
@@ -44,15 +46,32 @@ pub fn Game.end_turn(edit self) -> List<Event> {
   claim @market.tide() == old @market.tide() + 1
   claim @turtle == old @turtle
 
+  // The player is told the turtle's signal, and no other. It's the one that the rivals act on.
+  claim @market.signal == (old @coming_whim()).next_signal
+  claim @market.is_over() or result.has(:tide_began(@market.tide(), @market.signal))
+  claim every event in result {
+    if event is :tide_began(tide, signal) { tide == @market.tide() and signal == @market.signal }
+  }
+
   whim = @coming_whim()
   var events = List<Event>()
   loop {
     invariant not @market.is_over()
-    invariant old @market.turn <= @market.turn
+    invariant old @market.turn <= @market.turn and @market.tide() <= old @market.tide() + 1
     invariant every turn in old @market.turn + 1..=@market.turn { mover_at(turn) != :you }
     invariant fair_play.leads_to(old @market, whim, @market, events)
+    invariant if @market.tide() > old @market.tide() {
+      @market.signal == whim.next_signal and events.has(:tide_began(@market.tide(), @market.signal))
+    }
+
+    invariant every event in events {
+      if event is :tide_began(tide, signal) {
+        tide == old @market.tide() + 1 and signal == whim.next_signal
+      }
+    }
 
     if @market.end_turn(whim) is some(reckoning) {
+      prove @market.tide() == old @market.tide() + 1
       events.push(:tide_ended(reckoning))
       if @market.is_over() { return events }
       events.push(:tide_began(@market.tide(), @market.signal))

@@ -44,3 +44,18 @@ test "a long run of prices is split to fit the terminal" {
     .map(line => line.size)
   expect lines == [70, 70, 70, 70, 22]
 }
+
+test "each signal says which heights are at risk" {
+  (signal, words) = each(
+    (Signal.rise, "The turtle is calm, and won't dive this tide."),
+    (
+      Signal.shallow_dive,
+      "DIVE SIGNAL: a quick breath. Height 1 will be washed, and height 2 may be.",
+    ),
+    (
+      Signal.deep_dive,
+      "DIVE SIGNAL: a deep breath. Heights 1 and 2 will be washed, and height 3 may be.",
+    ),
+  )
+  expect narrate([:tide_began(5, signal)]) == "\n=== Tide 5 of 12 ===\n{words}"
+}
