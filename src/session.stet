@@ -31,6 +31,16 @@ pub fn Session.greeting(self) -> Text {
 pub fn Session.respond(edit self, line: Str) -> Text {
   require not @is_over()
 
+  // The player's turn lasts until they type `end`, and their next is in the very next tide.
+  claim if commands.parse(line) returns :end_turn {
+    @game.market.tide() == old @game.market.tide() + 1
+  } else {
+    @game.market.turn == old @game.market.turn
+  }
+
+  // A mistyped line does nothing.
+  claim if commands.parse(line) fails _ { self == old self }
+
   command = commands.parse(line) catch mistake { return mistake.message }
   match command {
     :act(actions) => @act(actions)

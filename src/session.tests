@@ -1,0 +1,111 @@
+import ./market { Player }
+import ./rivals { Temperament }
+import ./shell { name_of }
+import ./valuation { Outlook }
+
+const careful = Temperament { outlook: Outlook {}, margin_percent: 25, asking_percent: 65 }
+
+fn typed(action: Action) -> Text { "{action.verb.name} {name_of(action.plate)} {action.price}" }
+
+// The words of each row of a table, without its heading.
+fn rows(table_text: Str) -> List<List<Text>> {
+  table_text.lines()[1..].map(line => line.words().map(word => "{word}"))
+}
+
+// The percent chance of a wash at heights 1 to 4, as a player would read it from the news.
+fn announced_risks(news: Str) -> [Int; 4] {
+  lines = news.lines()
+  expect lines.count(line => line.starts_with("=== Tide ")) == 1
+  heading = lines.find_where(line => line.starts_with("=== Tide ")) else panic("a tide began")
+  words = lines[heading + 1]
+  if words.ends_with("won't dive this tide.") { return [0, 0, 0, 0] }
+  if words.ends_with("Height 1 will be washed, and height 2 may be.") { return [100, 50, 0, 0] }
+  expect words.ends_with("Heights 1 and 2 will be washed, and height 3 may be.")
+  [100, 100, 50, 0]
+}
+
+fn announced_flood_level(news: Str) -> Int {
+  [1, 2, 3, 4].first_where(level => news.contains("covers everything up to height {level}.")) else 0
+}
+
+test "every warning on the screen agrees, and the turtle does as they said" {
+  var endings = Set<Text>()
+  for seed in 0..20 {
+    var session = Session(seed)
+    var news = session.greeting()
+    while not session.is_over() {
+      risks = announced_risks(news)
+      expect news.ends_with("A DIVE IS COMING. Your move?") == (risks[0] > 0)
+
+      lots = rows(session.respond("lots"))
+      for row in lots {
+        height = row[1].to_int() else panic("a height is a number")
+        expect row[5] == "{risks[height - 1]}%"
+      }
+
+      // A lot at risk has two marks, and the legend has one more.
+      map = session.respond("map")
+      expect news.contains(map)
+      expect map.count("!") == 2 * lots.count(row => row[5] == "100%") + 1
+      expect map.count("?") == 2 * lots.count(row => row[5] == "50%") + 1
+
+      news = session.respond("end")
+      level = announced_flood_level(news)
+      for height in 1..=4 {
+        expect risks[height - 1] != if height <= level { 0 } else { 100 }
+      }
+
+      endings.add("{risks.count(risk => risk > 0)} at risk, {level} washed")
+    }
+  }
+
+  expect endings.keys().sorted() == [
+    "0 at risk, 0 washed",
+    "2 at risk, 1 washed",
+    "2 at risk, 2 washed",
+    "3 at risk, 2 washed",
+    "3 at risk, 3 washed",
+  ]
+}
+
+fn expect_true_tables(edit session: Session, market: Market) {
+  expect rows(session.respond("sales")).map(row => row.join(" ")) == market.sales.map(sale => {
+    "{sale.tide} {name_of(sale.plate)} {sale.seller?.title else "harbor"} {sale.buyer.title} {sale.price}"
+  })
+
+  lots = rows(session.respond("lots"))
+  expect lots.size == market.lots.count(lot => lot is not none)
+  for row in lots {
+    plate = shell.plate_named(row[0]) else panic("a row names a plate")
+    lot = market.lots[plate] else panic("only dry plates are listed")
+    expect row[1..4].join(" ")
+      == "{market.heights[plate]} {lot.owner?.title else "harbor"} {["-", "hut", "inn"][Int(lot.building)]}"
+    expect row[4] == if lot.owner is none { "-" } else { "{market.rent(plate)}" }
+    expect row[6] == "{lot.price}"
+  }
+
+  fortunes = rows(session.respond("fortunes")).map(row => "{row[0]} {row[2]} {row[4]}")
+  for player in Player.all {
+    expect fortunes.has("{player.title} {market.coins(player)} {market.fortune(player)}")
+  }
+}
+
+// The careful moves keep the player in the game, since most generated ones are refused.
+test "a typed game is played as typed, and shown as it is" (seed: u32, stray_moves: [Action?; 12]) {
+  var session = Session(seed), game = Game(seed)
+  for stray_move in stray_moves {
+    var actions = careful.plan(game.market)
+    if stray_move is some(action) { actions.push(action) }
+    for action in actions {
+      reply = session.respond(typed(action))
+      event = game.act(action) catch _ { continue }
+      expect reply.starts_with("{narrate([event])}\n")
+    }
+
+    expect session.respond("end").starts_with("{narrate(game.end_turn())}\n")
+    expect session.game == game
+    if not session.is_over() { expect_true_tables(edit session, game.market) }
+  }
+
+  expect session.is_over()
+}
