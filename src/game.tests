@@ -115,6 +115,43 @@ test "rivals answer a signal in the same way, however deep the dive will be" {
   expect signals_tried.size == 3
 }
 
+test "each tide ends with the whim that was drawn for it" {
+  var game = Game(each(0..5))
+  for tide in 1..=12 {
+    expect game.coming_whim() == game.turtle.whim_at_end_of(tide)
+    _ = game.end_turn()
+  }
+}
+
+fn is_near_half(outcomes: [Bool]) -> Bool {
+  45 * outcomes.size < 100 * outcomes.count(outcome => outcome) < 55 * outcomes.size
+}
+
+test "a dive has even odds of going deeper, whatever its signal or the shell" {
+  games = List.filled_by(6000, seed => Game(seed))
+  for signal in [Signal.shallow_dive, Signal.deep_dive] {
+    var outcomes = List<Bool>()
+    for game in games {
+      for tide in 2..=12 {
+        if game.turtle.whim_at_end_of(tide - 1).next_signal == signal {
+          outcomes.push(game.turtle.whim_at_end_of(tide).goes_deeper)
+        }
+      }
+    }
+
+    expect is_near_half(outcomes)
+  }
+
+  for plate in shell.plates {
+    by_height = games.sorted_by(game => game.market.heights[plate])
+    for tide in 1..=12 {
+      expect is_near_half(
+        by_height[..3000].map(game => game.turtle.whim_at_end_of(tide).goes_deeper)
+      )
+    }
+  }
+}
+
 test "a careful player often wins, as does each rival, and lots change hands" {
   careful = Temperament { outlook: Outlook {}, margin_percent: 25, asking_percent: 65 }
   var wins = [0; 4], forced_sales = 0

@@ -15,6 +15,14 @@ test "twelve turns end in final fortunes, and a seed repeats" with scenarios {
   })
 }
 
+test "the seed isn't printed until the last line" with scenarios {
+  scenarios.run(main, autostart: false, () => {
+    output = run_command("--seed 987654321", input: "rules\n" + "end\n".repeat(12)).stdout
+    expect output.count("987654321") == 1
+    expect output.ends_with("use --seed 987654321.\n")
+  })
+}
+
 test "a refusal stops neither the line nor the game, and a mistyped line does nothing"
     with scenarios {
   scenarios.run(main, autostart: false, () => {

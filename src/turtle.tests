@@ -1,8 +1,10 @@
 // The signal in each tide, and then the one after the game.
 fn signals(seed: Int) -> List<Signal> {
   var rng = random.new(seed)
+  turtle = Turtle.new(edit rng)
   var shown: List<Signal> = [:rise]
-  shown + Turtle.new(edit rng).whims.map(whim => whim.next_signal)
+  for tide in 1..=12 { shown.push(turtle.whim_at_end_of(tide).next_signal) }
+  shown
 }
 
 test "the turtle never dives in the first three tides, twice running or after the game" (
