@@ -171,3 +171,26 @@ test "a careful player often wins, as does each rival, and lots change hands" {
   expect wins.all(count => 10 <= count <= 50)
   expect forced_sales >= 10 * 100
 }
+
+test "a rival posts a lot at least a tenth above all that they spent on it that turn" {
+  var builds = 0
+  for seed in 0..20 {
+    var game = Game(seed), spent = Map<(Player, Plate), Int>()
+    while not game.market.is_over() {
+      for event in game.end_turn() {
+        if event is :tide_ended(_) { spent = Map() }
+        :acted(player, action, lot) = event else continue
+        edit outlay = spent.get_or_insert((player, action.plate), 0)
+        if action.verb == :buy { outlay += lot.price }
+        if action.verb == :build {
+          outlay += if lot.building == :bare { 20 } else { 30 }
+          builds += 1
+        }
+
+        expect 10 * action.price >= 11 * outlay
+      }
+    }
+  }
+
+  expect builds > 0
+}

@@ -38,6 +38,20 @@ test "first pick passes around the table" {
     == "You Moss Vera Gull Moss Vera Gull You Vera"
 }
 
+test "a game is twelve tides, and whoever goes first in one goes last in the next" {
+  var market = opening_market(), order: List<Player> = [:you, :moss, :vera, :gull]
+  for tide in 1..=12 {
+    for player in order {
+      expect (market.tide(), market.mover(), market.is_over()) == (tide, player, false)
+      pass(edit market)
+    }
+
+    order = order[1..] + order[..1]
+  }
+
+  expect market.is_over()
+}
+
 test "adjoining lots add to the rent, and buildings multiply it" {
   var market = wealthy(opening_market())
   _ = market.buy(at("D2"), 10)
@@ -95,6 +109,13 @@ test "a rise opens the next highest plates, and tax is rounded up once" {
   expect names(reckoning.surfaced) == "B1 B3"
   expect (reckoning.taxes, reckoning.rents) == ([5, 0, 0, 0], [6, 0, 0, 0])
   expect market.coins(:you) == 60 - 48 - 5 + 6
+}
+
+test "a dive opens no plates" {
+  var market = opening_market()
+  _ = finish_tide(edit market, each(Signal.shallow_dive, Signal.deep_dive))
+  expect finish_tide(edit market, goes_deeper: each(false, true)).surfaced == []
+  expect market.lots.count(lot => lot is not none) == 9 + 2
 }
 
 test "a washed lot is still taxed, and pays no rent" {
