@@ -59,3 +59,28 @@ test "each signal says which heights are at risk" {
   )
   expect narrate([:tide_began(5, signal)]) == "\n=== Tide 5 of 12 ===\n{words}"
 }
+
+// The lines between the tax and the rent.
+fn turtle_news(flood_level: Int, surfaced: [Plate], washed: [(Plate, Lot)]) -> Text {
+  reckoning = Reckoning { taxes: [0; 4], flood_level, surfaced, washed, rents: [0; 4] }
+  news = narrate([:tide_ended(reckoning)])
+  lines = news.lines()
+  lines[1..lines.size - 1].join("\n")
+}
+
+test "each kind of move has its own words" {
+  dive = "THE TURTLE DIVES! The sea covers everything up to height 1."
+  expect turtle_news(0, [], []) == "The turtle basks in the sun."
+  expect turtle_news(0, [at("A1"), at("G2")], [])
+    == "The turtle rises, and A1 and G2 come up for sale."
+  expect turtle_news(1, [], []) == "{dive}\nNobody lost anything."
+  expect turtle_news(1, [], [(at("A1"), Lot { owner: :vera })]) == "{dive}\nVera lost A1"
+}
+
+test explain {
+  :underwater, at("A1"), 5    => "A1 is still underwater."
+  :already_yours, at("A1"), 5 => "A1 is already yours."
+  :not_yours, at("A1"), 5     => "A1 isn't yours."
+  :fully_built, at("A1"), 5   => "A1 has an inn, and there's no room for more."
+  :too_costly(6), at("A1"), 5 => "That costs 6, and you have 5."
+}

@@ -16,6 +16,15 @@ test "fortunes are ranked, and the greatest wins" {
     """
 }
 
+test "a rival can win alone" {
+  var market = opening_market()
+  pass(edit market)
+  _ = market.buy(at("D2"), 50)
+  pass(edit market)
+  _ = market.buy(at("D2"), 1)
+  expect verdict(market) == "Moss wins."
+}
+
 test "the record lists each sale in order" {
   var market = opening_market()
   expect sales(market) == "Nothing has been sold yet."

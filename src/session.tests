@@ -102,9 +102,18 @@ test "a typed game is played as typed, and shown as it is" (seed: u32, stray_mov
       expect reply.starts_with("{narrate([event])}\n")
     }
 
-    expect session.respond("end").starts_with("{narrate(game.end_turn())}\n")
+    news = session.respond("end")
+    expect news.starts_with("{narrate(game.end_turn())}\n")
     expect session.game == game
-    if not session.is_over() { expect_true_tables(edit session, game.market) }
+    market = game.market
+    if session.is_over() {
+      expect news.ends_with("{reports.fortunes(market)}\n{reports.verdict(market)}")
+    } else {
+      [you, moss, vera, gull] = market.purses
+      expect news.contains("Coins: You {you}, Moss {moss}, Vera {vera}, Gull {gull}\n")
+      expect news.contains("coins {you}, rent {market.income(:you)}, tax {market.tax(:you)}.")
+      expect_true_tables(edit session, market)
+    }
   }
 
   expect session.is_over()
