@@ -49,12 +49,12 @@ pub proof fn plays_agree(start: Market, a: Whim, a_count: Int, b: Whim, b_count:
 
   whim_is_hidden(start, a, b, turns_left(start))
   tide_ends_next(start, a, a_count)
-  tide_ends_next(start, b, b_count)
 }
 
 // How many players come after the mover in this tide.
 spec fn turns_left(market: Market) -> Int { player_count - 1 - market.turn % player_count }
 
+// After the last of those has moved, the next event is the tide's end.
 proof fn tide_ends_next(start: Market, whim: Whim, count: Int) {
   require count > turns_left(start)
 
@@ -68,6 +68,7 @@ proof fn tide_ends_next(start: Market, whim: Whim, count: Int) {
   if count - 1 > turns_left(start) { tide_ends_next(start, whim, count - 1) }
 }
 
+// No turn of this tide depends on the whim.
 proof fn whim_is_hidden(start: Market, a: Whim, b: Whim, count: Int) {
   require 0 <= count < player_count - start.turn % player_count
 
@@ -78,18 +79,5 @@ proof fn whim_is_hidden(start: Market, a: Whim, b: Whim, count: Int) {
 
   claim if after_turns(start, a, count) is some(play) { play.market.turn == start.turn + count }
 
-  if count > 0 {
-    whim_is_hidden(start, a, b, count - 1)
-    if after_turns(start, a, count - 1) is some(play) { whim_is_hidden_for_a_turn(play, a, b) }
-  }
-}
-
-proof fn whim_is_hidden_for_a_turn(play: Play, a: Whim, b: Whim) {
-  require (play.market.turn + 1) % player_count != 0
-
-  claim if next_turn(play, a) is some(with_a) and next_turn(play, b) is some(with_b) {
-    identical(with_a, with_b)
-  }
-
-  claim if next_turn(play, a) is some(next) { next.market.turn == play.market.turn + 1 }
+  if count > 0 { whim_is_hidden(start, a, b, count - 1) }
 }

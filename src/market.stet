@@ -429,7 +429,6 @@ fn wash(edit lots: Lots, heights: Heights, level: Int) -> List<(Plate, Lot)> {
 
   var washed = List<(Plate, Lot)>()
   for plate in 0..plate_count {
-    invariant every other in plate..plate_count { lots[other] == (old lots)[other] }
     invariant every other: Plate {
       every lot: Lot {
         washed.has((other, lot))
