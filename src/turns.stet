@@ -36,7 +36,7 @@ pub fn play_rival(edit market: Market) -> List<Event>? {
   claim if result is none { market == old market }
   claim market.turn == old market.turn and market.signal == old market.signal
 
-  // The rival does all that they planned, in order, and nothing else.
+  // The events are the rival's whole plan, in order.
   claim if result is some(events) {
     rival_plan(old market) is some(plan)
       and events.size == plan.size
@@ -45,11 +45,29 @@ pub fn play_rival(edit market: Market) -> List<Event>? {
       }
   }
 
+  // They're all that happens to the market, and each is true.
+  claim if result is some(events) { replayed(old market, events) == market }
+
   plan = try rival_plan(market)
   var events = List<Event>()
   for action in plan {
+    invariant replayed(old market, events) == market
+
     events.push(act(edit market, action) catch _ { panic("a rival's plan is legal") })
   }
 
   events
+}
+
+// The market after these actions, or none if one of them couldn't have happened as it's reported.
+spec fn replayed(start: Market, events: [Event]) -> Market? {
+  latest = events.last() else return start
+  after_event(try replayed(start, events[..events.size - 1]), latest)
+}
+
+fn after_event(market: Market, event: Event) -> Market? {
+  :acted(_, action, _) = event else return none
+  var after = copy market
+  report = act(edit after, action) catch _ { return none }
+  if report == event { after } else { none }
 }
