@@ -9,9 +9,11 @@
 1. On my turn I can buy any lot that isn't mine, if I have the coins. I pay exactly its posted price, and its owner gets all of that.
 2. A lot has at most one owner, and nobody else can price it or build on it.
 3. I'm taxed on the prices that I had posted before the turtle moved, whatever the move does to my lots.
-4. No rival knows of a dive before it's signaled to everyone, and everyone gets a turn between the signal and the dive.
+4. No rival knows of a dive before it's signaled to everyone, and everyone gets a turn between the signal and the dive. I'm shown the same signal that the rivals act on.
 5. I only lose a lot by being paid my price, or to a signaled dive that reaches it.
 6. The sales record has every sale, at the price that was paid.
+7. On my turn I can build on any lot of mine that has no inn, if I have the coins.
+8. As a tide ends, my purse changes by just my tax and the rent that src/rules.txt gives.
 
 ## Other rules
 - The game's numbers (rents, appraisals, odds and turn order) are in src/rules.txt, which `rules` prints.

@@ -21,16 +21,36 @@ Watch your rivals' coins. A low price is safe for as long as nobody can pay it.
 
 ## What's proved
 
-The claims are in src/market.stet and src/game.stet.
+`stet prove --list-claims` lists the claims. They take the rules from src/rulebook.stet, which is written apart from the code, and the course of play from src/fair_play.stet.
 
+**Actions,** yours and your rivals' alike
 - A purchase succeeds exactly when the lot is dry, isn't the buyer's, and they have its posted price. They pay just that, its owner gets all of it, and the sale is recorded. Nothing else changes the record.
-- Only a lot's owner can price it or build on it, and a refused action changes nothing. A lot has at most one owner by its type.
-- The tax that's charged is a tenth, rounded up, of the prices posted before the turtle moved.
-- The end of a tide gives nobody a lot, and takes none that the signal said was safe. A signal stands for a whole tide, in which everyone has a turn.
-- A rival plays the same way in the same public market, whatever the turtle has in store.
+- A build succeeds exactly when the lot is the builder's, has no inn, and they have the 20 or 30 that it costs. An owner can always post a price, and nobody else can.
+- A refused action changes nothing. A lot has at most one owner by its type.
+
+**Tides**
+- The tax that's charged is a tenth, rounded up, of the prices posted before the turtle moved. Rent is paid on what's left, by height, adjoining lots and buildings. Nothing else touches a purse as a tide ends.
+- A fortune is coins plus 2 to 5 tides of each lot's rent, by its height.
+- A dive washes every lot that its signal said it would, and none that it said was safe. The end of a tide gives nobody a lot.
+- You only lose a lot by being paid your price, or as a tide ends whose signal put it at risk.
+
+**The turtle's secret**
+- In two games that differ only in their turtles, the rivals make the same moves until the tide ends. If both turtles then make the same secret choice of depth and give the same signal, the games stay the same up to your next turn.
+- The signal that's passed on to be announced is the one that the rivals act on. It stands for a whole tide, in which each rival plays out their plan and you have a turn.
+- You only act on your own turn, and only `end` passes it on. A line that can't be parsed does nothing.
+
+The proofs begin with a parsed command, and stop at the events that are to be put into words. They don't show that the program never panics.
 
 ## What's only tested
 
-- Passing typed commands and rivals' plans to those rules. In generated games, an onlooker keeps separate books and checks every purse, owner and sale.
-- Which plates adjoin, rent, fortunes, how often the turtle dives, and all that's printed.
-- The rivals' judgment, and that each of them and a careful player all win a fair share of games. That a rival's move is legal is checked as it's made.
+- Parsing a line, and passing its actions to the rules.
+- All that's printed, including the words of a signal. In whole games, the announcement, the status line, the map and the table of lots are checked against the dive that follows, and the tables against the market.
+- Which plates adjoin, the order of turns, which plates surface and the harbor's prices.
+- How often the turtle dives and how deep, and that each tide gets the move that was drawn for it. Also that neither the shell nor the signal says whether a dive will go deeper, and that the seed isn't printed early.
+- The rivals' judgment, and that each of them and a careful player all win a fair share of games.
+
+In generated games, an onlooker also keeps separate books, works out each tax and rent, and checks every purse, owner and sale.
+
+## What's checked as it runs
+
+A rival's plan isn't proved to be legal. Each move goes through the same rules as yours, and the program stops if one is refused.
