@@ -49,3 +49,11 @@ test "each line is answered before the next is typed" with scenarios {
     expect process.wait_for_exit(1s) == 0
   })
 }
+
+test "a sale that's made after the player's last turn is in a record that they see" with scenarios {
+  scenarios.run(main, autostart: false, () => {
+    output = output_of("end\n".repeat(11) + "sales\nend\nsales\n")
+    expect output.contains("\nVera bought E2 from Gull for 23, and posted it at 28\n")
+    expect output.contains("\n  12  E2   Gull    Vera      23\n")
+  })
+}
