@@ -118,3 +118,28 @@ test "a typed game is played as typed, and shown as it is" (seed: u32, stray_mov
 
   expect session.is_over()
 }
+
+// The row of the sales record that a line of news calls for, if it announces a sale.
+fn row_for(line: Str, tide: Int) -> Text? {
+  plain = line.trim_prefix("** ").replace("the harbor", "harbor").replace("from you", "from You")
+  [buyer, "bought", lot, "from", seller, "for", price, ..] = plain.words().list() else return none
+  "{tide} {lot} {seller} {buyer} {price.trim_suffix(",")}"
+}
+
+test "a game ends with a record of every sale that was announced" (seed: u32) {
+  var session = Session(seed), announced = List<Text>(), tide = 1, reply = ""
+  while not session.is_over() {
+    for command in careful.plan(session.game.market).map(action => typed(action)) + ["end"] {
+      reply = session.respond(command)
+      for line in reply.lines() {
+        if line.starts_with("=== Tide ") { tide += 1 }
+        if row_for(line, tide) is some(row) { announced.push(row) }
+      }
+    }
+  }
+
+  (_, record) = reply.cut_text("Tide  Lot  Seller  Buyer  Price")
+  (table_text, _) = (record else "\n").cut_text("\n\n")
+  expect not announced.is_empty()
+  expect rows(table_text).map(row => row.join(" ")) == announced
+}
