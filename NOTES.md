@@ -11,7 +11,7 @@
 3. I'm taxed on the prices that I had posted before the turtle moved, whatever the move does to my lots.
 4. No rival knows of a dive before it's signaled to everyone, and everyone gets a turn between the signal and the dive. I'm shown the same signal that the rivals act on.
 5. I only lose a lot by being paid my price, or to a signaled dive that reaches it.
-6. The sales record has every sale, at the price that was paid.
+6. The sales record has every sale, at the price that was paid. I'm shown all of it when the last tide ends.
 7. On my turn I can build on any lot of mine that has no inn, if I have the coins.
 8. As a tide ends, my purse changes by just my tax and the rent that src/rules.txt gives.
 

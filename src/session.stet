@@ -67,11 +67,7 @@ fn Session.act(edit self, actions: [Action]) -> Text {
 fn Session.end_turn(edit self) -> Text {
   news = narrate(@game.end_turn())
   market = @game.market
-  if market.is_over() {
-    "{news}\n\n{show(market, :map)}\n\n=== Final fortunes ===\n{reports.fortunes(market)}\n{reports.verdict(market)}"
-  } else {
-    "{news}\n{turn_screen(market)}"
-  }
+  "{news}\n{if market.is_over() { final_screen(market) } else { turn_screen(market) }}"
 }
 
 pub fn Session.quit(edit self) -> Text {
@@ -92,6 +88,21 @@ fn show(market: Market, view: View) -> Text {
 
 fn turn_screen(market: Market) -> Text {
   "\n{show(market, :map)}\n\n{reports.your_lots(market)}\nCoins: {narration.per_player(market.purses)}\n{status(market)}"
+}
+
+// Rivals buy after the player's last turn, so this is the only chance to see the whole record.
+fn final_screen(market: Market) -> Text {
+  """
+
+    === Sales record ===
+    {show(market, :sales)}
+
+    {show(market, :map)}
+
+    === Final fortunes ===
+    {show(market, :fortunes)}
+    {reports.verdict(market)}
+    """
 }
 
 fn status(market: Market) -> Text {
