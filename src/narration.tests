@@ -77,6 +77,15 @@ test "each kind of move has its own words" {
   expect turtle_news(1, [], [(at("A1"), Lot { owner: :vera })]) == "{dive}\nVera lost A1"
 }
 
+test "a long list of losses is split to fit the terminal" {
+  washed = shell.plates[..7].map(plate => (plate, Lot { owner: :gull, building: :hut }))
+  expect turtle_news(3, [], washed) == """
+    THE TURTLE DIVES! The sea covers everything up to height 3.
+    Gull lost A1 with its hut, A2 with its hut, B1 with its hut, B2 with its hut, B3
+    with its hut, C1 with its hut, C2 with its hut
+    """
+}
+
 test explain {
   :underwater, at("A1"), 5    => "A1 is still underwater."
   :already_yours, at("A1"), 5 => "A1 is already yours."
