@@ -143,3 +143,17 @@ test "a game ends with a record of every sale that was announced" (seed: u32) {
   expect not announced.is_empty()
   expect rows(table_text).map(row => row.join(" ")) == announced
 }
+
+test "every line of a game fits in 80 columns" (seed: u32, stray_moves: [Action?; 12]) {
+  var session = Session(seed), replies: List<Text> = [session.greeting()]
+  for stray_move in stray_moves {
+    for action in careful.plan(session.game.market) { replies.push(session.respond(typed(action))) }
+    if stray_move is some(action) { replies.push(session.respond(typed(action))) }
+    for view in View.all { replies.push(session.respond(view.name)) }
+    replies.push(session.respond("end"))
+  }
+
+  for reply in replies {
+    for line in reply.lines() { expect line.size <= 80 }
+  }
+}
