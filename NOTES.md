@@ -20,6 +20,7 @@
 - Everyone starts with 60 coins. The 9 highest of the 21 plates start dry, and each rise opens the next 2. A dive opens none, and what it washes is on sale again at once.
 - A price is a whole number from 0 to 9999, which is more than anyone can earn.
 - A turn has any number of actions. A mistyped line does nothing. If one lot on a line is refused, the others still go ahead.
+- No printed line is wider than 80 columns.
 - Equal fortunes share the win.
 - The end of the input is the same as `quit`. The seed is only printed afterward, since it gives away the dives.
 - In the turn when a rival buys or builds on a lot, they post it at least a tenth above what they spent on it.

@@ -1,10 +1,13 @@
 // Puts what happens into words.
+import unicode/wrapping
 import ./market { Action, Lot, Player, Reckoning, Refusal, Signal, tide_count }
 import ./shell { Plate, name_of }
 import ./turns { Event }
 
-// A line this long still has room for one more price on an 80-column terminal.
-const longest_open_line = 80 - ", A1 at 9999".size
+const terminal_width = 80
+
+// A line this long still has room for one more price.
+const longest_open_line = terminal_width - ", A1 at 9999".size
 
 // Returns a line for each event, except that a run of one player's new prices shares a line.
 pub fn narrate(events: [Event]) -> Text {
@@ -77,9 +80,8 @@ fn describe_reckoning(reckoning: Reckoning) -> Text {
   for player in Player.all {
     losses = reckoning.washed.filter(((_, lot)) => lot.owner == player)
     if not losses.is_empty() {
-      lines.push(
-        "{player.title} lost {losses.map(((plate, lot)) => describe_loss(plate, lot)).join(", ")}"
-      )
+      lost = losses.map(((plate, lot)) => describe_loss(plate, lot)).join(", ")
+      lines.append(wrap("{player.title} lost {lost}"))
     }
   }
 
@@ -93,6 +95,10 @@ fn describe_loss(plate: Plate, lot: Lot) -> Text {
   } else {
     "{name_of(plate)} with its {lot.building.name}"
   }
+}
+
+fn wrap(text: Str) -> List<Text> {
+  wrapping.at_spaces(text, F64(terminal_width), word => F64(word.size))
 }
 
 pub fn per_player(amounts: [Int]) -> Text {
