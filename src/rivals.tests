@@ -61,3 +61,28 @@ test "a lot that's sold to a rival costs at least a tenth more to buy straight b
     pass(edit market)
   }
 }
+
+// A calm tide 7, in which the rival is to move and owns just these lots.
+fn market_of(rival: Player, homes: [Str]) -> Market {
+  var market = risen_market(:rise)
+  while market.mover() != rival { pass(edit market) }
+  for name in homes { _ = market.buy(at(name), 30) }
+  market
+}
+
+fn temperament(rival: Player) -> Temperament { temperament_of(rival) else panic("it's a rival") }
+
+// The price at which the lot would earn the rival just their margin.
+fn top_bid(rival: Player, name: Str, homes: [Str] = []) -> F64 {
+  deal = temperament(rival).deal_at(market_of(rival, homes), at(name)) else panic("it's for sale")
+  F64(100 * deal.gain) / F64(100 + temperament(rival).margin_percent)
+}
+
+// What the table of lots would say in the rival's place.
+fn fair_worth(rival: Player, name: Str, homes: [Str] = []) -> F64 {
+  F64(Outlook {}.worth(market_of(rival, homes), rival, at(name), :bare))
+}
+
+test "Vera is as the rules describe her" {
+  expect top_bid(:vera, "D2", ["C2"]) > fair_worth(:vera, "D2", ["C2"])
+}
