@@ -1,6 +1,8 @@
 import ./helpers { at, finish_tide, opening_market, pass, risen_market }
 import ./market { Signal }
 
+const rules: [u8] = embed "rules.txt"
+
 fn movers_plan(market: Market) -> List<Action> {
   temperament = temperament_of(market.mover()) else panic("it isn't a rival's turn")
   temperament.plan(market)
@@ -83,6 +85,29 @@ fn fair_worth(rival: Player, name: Str, homes: [Str] = []) -> F64 {
   F64(Outlook {}.worth(market_of(rival, homes), rival, at(name), :bare))
 }
 
-test "Vera is as the rules describe her" {
+// How much of a lot's worth the rival posts, when it's their only one.
+fn share_asked(rival: Player, name: Str) -> F64 {
+  price = temperament(rival).asking_price(market_of(rival, [name]), at(name))
+  F64(price) / fair_worth(rival, name)
+}
+
+fn rules_say(words: Str) -> Bool { rules.utf8_lossy().replace("\n", " ").contains(words) }
+
+test "the rules are right about Moss" {
+  other = each(Player.vera, Player.gull)
+  expect rules_say("Moss dreads the water, and lets low ground go cheap.")
+  expect top_bid(:moss, "A1") < top_bid(other, "A1")
+  expect share_asked(:moss, "A1") < share_asked(other, "A1")
+}
+
+test "the rules are right about Vera" {
+  other = each(Player.moss, Player.gull)
+  expect rules_say("Vera will overpay for a lot beside her own, and underprices a stray one.")
   expect top_bid(:vera, "D2", ["C2"]) > fair_worth(:vera, "D2", ["C2"])
+  expect share_asked(:vera, "D2") < share_asked(other, "D2")
+}
+
+test "the rules are right about Gull" {
+  expect rules_say("Gull thinks that the sea won't come.")
+  expect top_bid(:gull, "A1") > fair_worth(:gull, "A1")
 }
