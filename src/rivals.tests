@@ -80,6 +80,10 @@ fn top_bid(rival: Player, name: Str, homes: [Str] = []) -> F64 {
   F64(100 * deal.gain) / F64(100 + temperament(rival).margin_percent)
 }
 
+fn premium_for_adjoining(rival: Player) -> F64 {
+  top_bid(rival, "D2", ["C2"]) - top_bid(rival, "D2")
+}
+
 // What the table of lots would say in the rival's place.
 fn fair_worth(rival: Player, name: Str, homes: [Str] = []) -> F64 {
   F64(Outlook {}.worth(market_of(rival, homes), rival, at(name), :bare))
@@ -102,8 +106,8 @@ test "the rules are right about Moss" {
 
 test "the rules are right about Vera" {
   other = each(Player.moss, Player.gull)
-  expect rules_say("Vera will overpay for a lot beside her own, and underprices a stray one.")
-  expect top_bid(:vera, "D2", ["C2"]) > fair_worth(:vera, "D2", ["C2"])
+  expect rules_say("Vera prizes a lot beside her own, and underprices a stray one.")
+  expect premium_for_adjoining(:vera) > premium_for_adjoining(other)
   expect share_asked(:vera, "D2") < share_asked(other, "D2")
 }
 

@@ -19,6 +19,5 @@ FORTUNE   Your coins, plus 2, 3, 4 or 5 tides of each lot's rent, by its
 WORTH     The tables guess what a lot will bring you by the end, after floods
           and tax. Posting less saves tax, but tempts anyone who has the coins.
 
-Moss dreads the water, and lets low ground go cheap. Vera will overpay for a
-lot beside her own, and underprices a stray one. Gull thinks that the sea won't
-come.
+Moss dreads the water, and lets low ground go cheap. Vera prizes a lot beside
+her own, and underprices a stray one. Gull thinks that the sea won't come.
