@@ -279,6 +279,15 @@ pub fn Market.fortune(self, player: Player) -> Int {
   @coins(player) + @appraisal(player)
 }
 
+pub fn Market.winners(self) -> List<Player> {
+  // The greatest fortune wins, and equal ones share the win.
+  claim every player: Player {
+    result.has(player) == every other: Player { @fortune(other) <= @fortune(player) }
+  }
+
+  Player.all.filter(player => Player.all.all(other => @fortune(other) <= @fortune(player)))
+}
+
 pub fn Market.posted_total(self, player: Player) -> Int {
   @lots.sum(slot => if slot is some(lot) and lot.owner == player { lot.price } else { 0 })
 }

@@ -71,12 +71,9 @@ pub fn fortunes(market: Market) -> Text {
 }
 
 pub fn verdict(market: Market) -> Text {
-  winners = Player.all.filter(
-    player => Player.all.all(other => market.fortune(other) <= market.fortune(player))
-  )
-  match winners {
+  match market.winners() {
     [:you] => "You win!"
     [rival] => "{rival.title} wins."
-    else => "{winners.map(winner => winner.title).join(" and ")} share the win."
+    winners => "{winners.map(winner => winner.title).join(" and ")} share the win."
   }
 }

@@ -25,6 +25,20 @@ test "a rival can win alone" {
   expect verdict(market) == "Moss wins."
 }
 
+test "land counts toward the ranking and the win" {
+  var market = opening_market()
+  for _ in 0..4 { _ = finish_tide(edit market) }
+  _ = market.buy(at("D2"), 50)
+  expect verdict(market) == "You win!"
+  expect fortunes(market) == """
+          Lots  Coins  Land  Fortune
+    You      1     54    15       69
+    Moss     0     60     0       60
+    Vera     0     60     0       60
+    Gull     0     60     0       60
+    """
+}
+
 test "the record lists each sale in order" {
   var market = opening_market()
   expect sales(market) == "Nothing has been sold yet."
