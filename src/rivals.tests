@@ -1,5 +1,6 @@
+import random
 import ./helpers { at, finish_tide, opening_market, pass, risen_market }
-import ./market { Signal }
+import ./market { Signal, Whim }
 
 const rules: [u8] = embed "rules.txt"
 
@@ -61,6 +62,47 @@ test "a lot that's sold to a rival costs at least a tenth more to buy straight b
     }
 
     pass(edit market)
+  }
+}
+
+// Returns the market at each rival's turn, in a game where everyone plays wildly. That reaches
+// positions that sensible play doesn't, such as free lots and deep debts all round.
+fn wild_positions(seed: Int) -> List<Market> {
+  var rng = random.new(seed), positions = List<Market>()
+  var market = Market(shell.random_heights(edit rng))
+  top_price = [3, 15, 60, 9999][rng.below(4)]
+  while not market.is_over() {
+    if market.mover() != :you { positions.push(market) }
+    for _ in 0..rng.below(12) {
+      verb = Verb.all[rng.below(3)]
+      plate = shell.plates[rng.below(shell.plate_count)]
+      market.act(Action { verb, plate, price: Price(rng.between(0, top_price)) }) catch _ {}
+    }
+
+    may_dive = market.tide() >= 3
+    next_signal: Signal = if may_dive { Signal.all[rng.below(3)] } else { :rise }
+    _ = market.end_turn(Whim { goes_deeper: rng.chance(0.5), next_signal })
+  }
+
+  positions
+}
+
+test "in any position, a rival's plan is legal and leaves no bargain that they could pay for" (
+  seed: u32,
+) {
+  for position in wild_positions(seed) {
+    var market = copy position
+    for action in movers_plan(position) { market.act(action) }
+
+    rival = market.mover()
+    for plate in shell.plates {
+      lot = market.lots[plate] else continue
+      if lot.owner != rival and lot.price <= market.coins(rival) {
+        // No rival holds out for a profit of more than a fifth.
+        expect 5 * temperament(rival).outlook.worth(market, rival, plate, lot.building)
+          <= 6 * lot.price
+      }
+    }
   }
 }
 
