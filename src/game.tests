@@ -152,6 +152,21 @@ test "a dive has even odds of going deeper, whatever its signal or the shell" {
   }
 }
 
+fn dives_in(games: [Game], tide: Int) -> Int {
+  games.count(game => game.turtle.whim_at_end_of(tide - 1).next_signal != :rise)
+}
+
+test "shells vary, and give no clue to when the dives will come" {
+  games = List.filled_by(6000, seed => Game(seed))
+  expect Set.of(games.map(game => game.market.heights)).size > 3000
+  for plate in shell.plates {
+    by_height = games.sorted_by(game => game.market.heights[plate])
+    for tide in 4..=12 {
+      expect (dives_in(by_height[..3000], tide) - dives_in(by_height[3000..], tide)).abs() < 150
+    }
+  }
+}
+
 test "a careful player often wins, as does each rival, and lots change hands" {
   careful = Temperament { outlook: Outlook {}, margin_percent: 25, asking_percent: 65 }
   var wins = [0; 4], forced_sales = 0

@@ -17,6 +17,10 @@ seed=$(tail -n 1 first | tr -cd 0-9)
 "$PROGRAM" --seed "$seed" < moves > second
 cmp first second
 
+# The next one has another seed.
+"$PROGRAM" < moves > third
+test "$(tail -n 1 third)" != "$(tail -n 1 first)"
+
 # Bytes that aren't text, a huge line and a very long turn don't stop the game.
 {
   printf '\377\000\n'
