@@ -38,6 +38,19 @@ test "a dive says who lost what" {
     """
 }
 
+test "any player can be named as a seller, or for a loss" {
+  (player, seller, loser) = each(
+    (Player.you, "you", "You"),
+    (Player.moss, "Moss", "Moss"),
+    (Player.vera, "Vera", "Vera"),
+    (Player.gull, "Gull", "Gull"),
+  )
+  lot = Lot { owner: player, price: 9 }
+  buyer: Player = if player == :moss { :vera } else { :moss }
+  expect narrate([acted(buyer, :buy, "A1", 30, lot)]).contains(" bought A1 from {seller} for 9,")
+  expect turtle_news(1, [], [(at("A1"), lot)]).ends_with("\n{loser} lost A1")
+}
+
 test "a long run of prices is split to fit the terminal" {
   lines = narrate(shell.plates.map(plate => acted(:gull, :post, name_of(plate), 9999)))
     .lines()

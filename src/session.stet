@@ -38,8 +38,9 @@ pub fn Session.respond(edit self, line: Str) -> Text {
     @game.market.turn == old @game.market.turn
   }
 
-  // A mistyped line does nothing.
+  // A mistyped line does nothing, and nor does a blank one or a look at the game.
   claim if commands.parse(line) fails _ { self == old self }
+  claim if commands.parse(line) returns :nothing | :show(_) { self == old self }
 
   command = commands.parse(line) catch mistake { return mistake.message }
   match command {

@@ -1,4 +1,4 @@
-import ./market { Player }
+import ./market { Player, Verb }
 import ./rivals { Temperament }
 import ./shell { name_of }
 import ./valuation { Outlook }
@@ -82,6 +82,7 @@ fn expect_true_tables(edit session: Session, market: Market) {
       == "{market.heights[plate]} {lot.owner?.title else "harbor"} {["-", "hut", "inn"][Int(lot.building)]}"
     expect row[4] == if lot.owner is none { "-" } else { "{market.rent(plate)}" }
     expect row[6] == "{lot.price}"
+    expect row[7] == "{Outlook {}.worth(market, :you, plate, lot.building)}"
   }
 
   fortunes = rows(session.respond("fortunes")).map(row => "{row[0]} {row[2]} {row[4]}")
@@ -107,10 +108,13 @@ test "a typed game is played as typed, and shown as it is" (seed: u32, stray_mov
     expect session.game == game
     market = game.market
     if session.is_over() {
+      expect news.contains(shell_map.draw(market))
       expect news.ends_with("{reports.fortunes(market)}\n{reports.verdict(market)}")
     } else {
       [you, moss, vera, gull] = market.purses
-      expect news.contains("Coins: You {you}, Moss {moss}, Vera {vera}, Gull {gull}\n")
+      expect news.contains(
+        "{reports.your_lots(market)}\nCoins: You {you}, Moss {moss}, Vera {vera}, Gull {gull}\n"
+      )
       expect news.contains("coins {you}, rent {market.income(:you)}, tax {market.tax(:you)}.")
       expect_true_tables(edit session, market)
     }
@@ -156,4 +160,20 @@ test "every line of a game fits in 80 columns" (seed: u32, stray_moves: [Action?
   for reply in replies {
     for line in reply.lines() { expect line.size <= 80 }
   }
+}
+
+test "help has a line for each other command" {
+  names = Verb.all.map(verb => verb.name) + View.all.map(view => view.name) + ["end", "quit"]
+  var session = Session(1)
+  reply = session.respond("help")
+  expect reply.lines().map(line => line.cut(' ').0).sorted()
+    == names.filter(name => name != "help").sorted()
+}
+
+test "leaving early shows the fortunes" {
+  var session = Session(1)
+  _ = session.respond("buy D2 30")
+  expect session.respond("quit")
+    == "You swim for shore in tide 1.\n{reports.fortunes(session.game.market)}"
+  expect session.is_over()
 }
