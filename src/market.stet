@@ -1,8 +1,8 @@
 // Everything that all the players can see, and the rules for changing it. Nothing here is secret
 // or random.
 import ./rulebook {
-  income_due, is_allowed, is_outcome, is_said_doomed, is_said_safe, is_tax_on, land_value,
-  only_changes_lot, rent_due, robs_nobody,
+  after_dry_tide, income_due, is_allowed, is_outcome, is_said_doomed, is_said_safe, is_tax_on,
+  land_value, only_changes_lot, rent_due, robs_nobody,
 }
 import ./shell { Height, Heights, Plate, plate_count }
 
@@ -347,15 +347,15 @@ pub fn Market.end_turn(edit self, whim: Whim) -> Reckoning? {
     every plate in 0..plate_count {
       if (old @lots)[plate] is some(lot) {
         is_reached = @heights[plate] <= flood_level(old @signal, whim.goes_deeper)
-        if is_reached { @lots[plate] == Lot {} } else { lot.owner is none or @lots[plate] == lot }
+        @lots[plate] == if is_reached { Lot {} } else { after_dry_tide(lot) }
       }
     }
   }
 
-  // Nobody loses a lot that the signal said was safe.
+  // No lot is washed that the signal said was safe, even one of the harbor's.
   claim every plate in 0..plate_count {
     if (old @lots)[plate] is some(lot) and is_said_safe(old @signal, @heights[plate]) {
-      lot.owner is none or @lots[plate] == lot
+      @lots[plate] == if result is none { lot } else { after_dry_tide(lot) }
     }
   }
 

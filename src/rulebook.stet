@@ -98,6 +98,11 @@ pub spec fn is_tax_on(tax: Int, lots: Lots, player: Player) -> Bool {
   posted <= 10 * tax < posted + 10
 }
 
+// What a tide makes of a lot that the sea doesn't reach. Only the harbor changes its price.
+pub spec fn after_dry_tide(lot: Lot) -> Lot {
+  if lot.owner is none { Lot { ..lot, price: lot.price * 3 / 4 } } else { lot }
+}
+
 pub spec fn is_said_safe(signal: Signal, height: Height) -> Bool {
   match signal {
     :rise => true
