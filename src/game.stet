@@ -14,6 +14,9 @@ pub type Game { pub readonly market: Market, turtle: Turtle }
 pub fn Game.new(seed: Int) -> Game {
   claim result.market.turn == 0 and result.market.signal == :rise
 
+  // The market starts with nothing in it but the shell, so nothing of the turtle's.
+  claim identical(result.market, Market(result.market.heights))
+
   // With separate streams, the shell that everyone sees is no clue to the dives.
   var shell_rng = random.stream(seed, 0), turtle_rng = random.stream(seed, 1)
   Game { market: Market(shell.random_heights(edit shell_rng)), turtle: Turtle.new(edit turtle_rng) }
@@ -100,8 +103,12 @@ pub fn rivals_know_no_secret(edit a: Game, edit b: Game) -> ProofOnly<Bool> {
     b_whim,
     b.market.turn - start.turn,
   )
+
+  // Comparing whole whims would let off any secret that's later added to one.
+  spec is_same_move =
+    a_whim.goes_deeper == b_whim.goes_deeper and a_whim.next_signal == b_whim.next_signal
   proof_only(
     fair_play.agree_until_tide_ends(a_events, b_events)
-      and (a_whim != b_whim or (a_events == b_events and a.market == b.market))
+      and (not is_same_move or (a_events == b_events and a.market == b.market))
   )
 }
