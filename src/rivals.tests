@@ -50,6 +50,18 @@ test "a rival pays no tax on a doomed lot" {
   expect movers_plan(market).has(Action { verb: :post, plate: at("A1"), price: 0 })
 }
 
+test "a rival asks no more than it takes to put a lot out of everyone's reach" {
+  var market = opening_market()
+  _ = market.buy(at("D2"), 0)
+  _ = market.buy(at("C2"), 0)
+  pass(edit market)
+  for name in ["D2", "C2"] { _ = market.buy(at(name), 0) }
+  for _ in 0..2 { _ = market.build(at("D2"), 0) }
+
+  // The richest of the others has 60 coins and no rent, and the inn is worth far more.
+  expect temperament(:moss).asking_price(market, at("D2")) == 61
+}
+
 test "a lot that's sold to a rival costs at least a tenth more to buy straight back" {
   var market = opening_market()
   while not market.is_over() {

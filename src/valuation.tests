@@ -1,4 +1,6 @@
+import random
 import ./helpers { at, finish_tide, opening_market, risen_market }
+import ./turtle { Turtle }
 
 fn bare_worth(market: Market, name: Str, outlook: Outlook = Outlook {}) -> Int {
   outlook.worth(market, :you, at(name), :bare)
@@ -36,4 +38,21 @@ test "a doomed lot is worth nothing, even beside a safe one" {
   var market = risen_market(:deep_dive)
   _ = market.buy(at("B2"), 30)
   expect Outlook {}.worth(market, market.mover(), at("A1"), :bare) == 0
+}
+
+test "the usual flood odds are within two points of what turtles really do" {
+  var levels = List<Int>()
+  for seed in 0..3000 {
+    var rng = random.new(seed)
+    turtle = Turtle.new(edit rng)
+    for tide in first_dive_tide..=tide_count {
+      signal = turtle.whim_at_end_of(tide - 1).next_signal
+      levels.push(flood_level(signal, turtle.whim_at_end_of(tide).goes_deeper))
+    }
+  }
+
+  for height in 1..=4 {
+    percent = 100.0 * F64(levels.count(level => height <= level)) / F64(levels.size)
+    expect (percent - F64(usual_flood_percent(height))).abs() < 2.0
+  }
 }
