@@ -19,6 +19,8 @@ A property game for the terminal. As a giant turtle surfaces, the plates of its 
 
 Watch your rivals' coins. A low price is safe for as long as nobody can pay it.
 
+After the last tide you get the whole sales record, the map and the final fortunes.
+
 ## What's proved
 
 `stet prove --list-claims` lists the claims. They take the rules from src/rulebook.stet, which is written apart from the code, and the course of play from src/fair_play.stet.
@@ -30,27 +32,29 @@ Watch your rivals' coins. A low price is safe for as long as nobody can pay it.
 
 **Tides**
 - The tax that's charged is a tenth, rounded up, of the prices posted before the turtle moved. Rent is paid on what's left, by height, adjoining lots and buildings. Nothing else touches a purse as a tide ends.
-- A fortune is coins plus 2 to 5 tides of each lot's rent, by its height.
+- A fortune is coins plus 2 to 5 tides of each lot's rent, by its height. The greatest wins, and equal ones share the win.
 - A dive washes every lot that its signal said it would, and none that it said was safe. The end of a tide gives nobody a lot.
+- A lot that the sea doesn't reach stays as it was, except that the harbor takes a quarter off its own.
 - You only lose a lot by being paid your price, or as a tide ends whose signal put it at risk.
 
 **The turtle's secret**
+- The market, which is all that the rivals see, is set up from the shell alone.
 - In two games that differ only in their turtles, the rivals make the same moves until the tide ends. If both turtles then make the same secret choice of depth and give the same signal, the games stay the same up to your next turn.
 - The signal that's passed on to be announced is the one that the rivals act on. It stands for a whole tide, in which each rival plays out their plan and you have a turn.
-- You only act on your own turn, and only `end` passes it on. A line that can't be parsed does nothing.
+- You only act on your own turn, and only `end` passes it on. A line that can't be parsed changes nothing, and nor does a blank one or a look at the game.
 
 The proofs begin with a parsed command, and stop at the events that are to be put into words. They don't show that the program never panics.
 
 ## What's only tested
 
 - Parsing a line, and passing its actions to the rules.
-- All that's printed, including the words of a signal. In whole games, the announcement, the status line, the map and the table of lots are checked against the dive that follows, and the tables against the market.
-- Which plates adjoin, the order of turns, which plates surface and the harbor's prices.
-- How often the turtle dives and how deep, and that each tide gets the move that was drawn for it. Also that neither the shell nor the signal says whether a dive will go deeper, and that the seed isn't printed early.
-- The rivals' judgment, and that each of them and a careful player all win a fair share of games.
+- All that's printed, including the words of a signal. In whole games, the announcement, the status line, the map and the table of lots are checked against the dive that follows, the tables against the market, and the last sales record against the sales that were announced. No line is wider than 80 columns.
+- Which plates adjoin, the order of turns, which plates surface and the harbor's opening price.
+- How often the turtle dives and how deep, and that each tide gets the move that was drawn for it. Also that the shell is no clue to when dives come, that neither it, the signal nor the last dive says whether one will go deeper, and that the seed isn't printed early.
+- The rivals' judgment: that they take any lot that they can pay for and value at more than a fifth over its price, that `rules` describes each of them truly, and that each of them and a careful player all win a fair share of games.
 
 In generated games, an onlooker also keeps separate books, works out each tax and rent, and checks every purse, owner and sale.
 
 ## What's checked as it runs
 
-A rival's plan isn't proved to be legal. Each move goes through the same rules as yours, and the program stops if one is refused.
+A rival's plan isn't proved to be legal, though it's tested in wild positions. Each move goes through the same rules as yours, and the program stops if one is refused.
