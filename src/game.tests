@@ -1,3 +1,4 @@
+import ./helpers { is_closing_turn }
 import ./market { Lot, Player, Reckoning, Sale, Signal }
 import ./rivals { Temperament }
 import ./shell { Heights, Plate }
@@ -190,10 +191,11 @@ test "a careful player often wins, as does each rival, and lots change hands" {
 test "a rival posts a lot at least a tenth above all that they spent on it that turn" {
   var builds = 0
   for seed in 0..20 {
-    var game = Game(seed), spent = Map<(Player, Plate), Int>()
+    var game = Game(seed), spent = Map<(Player, Plate), Int>(), tide = 1
     while not game.market.is_over() {
       for event in game.end_turn() {
         if event is :tide_ended(_) { spent = Map() }
+        if event is :tide_began(next, _) { tide = next }
         :acted(player, action, lot) = event else continue
         edit outlay = spent.get_or_insert((player, action.plate), 0)
         if action.verb == :buy { outlay += lot.price }
@@ -202,7 +204,7 @@ test "a rival posts a lot at least a tenth above all that they spent on it that 
           builds += 1
         }
 
-        expect 10 * action.price >= 11 * outlay
+        if not is_closing_turn(tide, player) { expect 10 * action.price >= 11 * outlay }
       }
     }
   }

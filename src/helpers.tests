@@ -1,5 +1,5 @@
 // A fixed shell for tests.
-import ./market { Market, Reckoning, Signal, Whim }
+import ./market { Market, Player, Reckoning, Signal, Whim }
 import ./shell { Heights, Plate }
 
 // B2 C2 D2 E2 have height 4, C3 D1 D3 E3 F2 have 3, B1 B3 C1 C4 F1 F3 have 2 and the rest have 1.
@@ -24,6 +24,9 @@ pub fn finish_tide(
     if market.end_turn(Whim { goes_deeper, next_signal }) is some(reckoning) { return reckoning }
   }
 }
+
+// Whether this is one of the game's last two turns, in which prices are dropped.
+pub fn is_closing_turn(tide: Int, player: Player) -> Bool { tide == 12 and player is :moss | :vera }
 
 // The start of tide 7, with every plate on sale and Vera to move.
 pub fn risen_market(signal: Signal) -> Market {

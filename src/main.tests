@@ -53,7 +53,126 @@ test "each line is answered before the next is typed" with scenarios {
 test "a sale that's made after the player's last turn is in a record that they see" with scenarios {
   scenarios.run(main, autostart: false, () => {
     output = output_of("end\n".repeat(11) + "sales\nend\nsales\n")
-    expect output.contains("\nVera bought E2 from Gull for 23, and posted it at 28\n")
+    expect output.contains("\nVera bought E2 from Gull for 23, and posted it at 0\n")
     expect output.contains("\n  12  E2   Gull    Vera      23\n")
+  })
+}
+
+// What's printed after the last turn of a player who only types `end`.
+fn ending_of(seed: Int) -> Text {
+  output = run_command("--seed {seed}", input: "end\n".repeat(12)).stdout
+  (_, ending) = output.cut_text("\nTide 12: ")
+  (ending else panic("the player has a last turn")).lines()[1..].join("\n")
+}
+
+fn final_fortunes(ending: Str) -> Text {
+  (_, fortunes) = ending.cut_text("=== Final fortunes ===\n")
+  rows = (fortunes else panic("the game was finished")).lines()
+  rows[1..5].map(row => "{row.cut(' ').0} {row.words().list()[4]}").join(", ")
+}
+
+// The moves run from the player's last turn to the tax.
+fn expect_ending(seed: Int, fortunes: Str, moves: Str) {
+  ending = ending_of(seed)
+  expect ending.starts_with("{moves}\n")
+  expect final_fortunes(ending) == fortunes
+}
+
+test "in the last tide, Moss asks at most a coin over Vera's 43, and Vera asks nothing"
+    with scenarios {
+  scenarios.run(main, autostart: false, () => {
+    expect_ending(
+      1,
+      "Moss 198, Vera 159, Gull 82, You 60",
+      """
+        Moss posted B2 at 44, C2 at 44, C3 at 43, D2 at 33
+        Vera bought E1 from the harbor for 18, and posted it at 0
+        Vera bought E2 from Gull for 23, and posted it at 0
+        Vera posted C1 at 0, D1 at 0
+        Tax:  You 0, Moss 17, Vera 0, Gull 5
+        """,
+    )
+  })
+}
+
+test "Moss raises no price to keep Vera off, and the tax that she saves wins the game"
+    with scenarios {
+  scenarios.run(main, autostart: false, () => {
+    expect_ending(
+      16,
+      "Vera 432, Gull 421, Moss 99, You 60",
+      """
+        Moss bought E4 from the harbor for 13, and posted it at 16
+        Moss posted B1 at 39, C1 at 23
+        Vera bought E4 from Moss for 16, and posted it at 0
+        Vera bought F3 from the harbor for 13, and posted it at 0
+        Vera bought G2 from the harbor for 13, and posted it at 0
+        Vera posted C2 at 0, C3 at 0, C4 at 0, D2 at 0, D3 at 0, E3 at 0
+        Tax:  You 0, Moss 7, Vera 0, Gull 37
+        """,
+    )
+  })
+}
+
+test "Moss's last deals are announced at the dropped price, even below their cost" with scenarios {
+  scenarios.run(main, autostart: false, () => {
+    expect_ending(
+      19,
+      "Vera 221, Moss 174, Gull 167, You 60",
+      """
+        Moss bought A1 from the harbor for 24, and posted it at 18
+        Moss built a hut on A1 for 20, and posted it at 18
+        Moss posted B1 at 18, B2 at 18
+        Vera posted C2 at 0, D1 at 0, D2 at 0, E2 at 0
+        Tax:  You 0, Moss 6, Vera 0, Gull 12
+        """,
+    )
+  })
+}
+
+test "Moss's last prices allow for the 24 that Moss has just added to Vera's 19" with scenarios {
+  scenarios.run(main, autostart: false, () => {
+    expect_ending(
+      36,
+      "Moss 204, Gull 143, Vera 125, You 60",
+      """
+        Moss bought D1 from Vera for 24, and posted it at 27
+        Moss posted B2 at 44, B3 at 12, C2 at 44, C3 at 44
+        Vera bought D1 from Moss for 27, and posted it at 0
+        Vera posted D2 at 0, D3 at 0, E3 at 0
+        Tax:  You 0, Moss 15, Vera 0, Gull 18
+        """,
+    )
+  })
+}
+
+test "Moss's last prices are 0 if Vera is in debt" with scenarios {
+  scenarios.run(main, autostart: false, () => {
+    expect_ending(
+      365,
+      "Gull 611, Moss 566, You 60, Vera -1",
+      """
+        Moss bought C1 from Gull for 18, and posted it at 0
+        Moss built a hut on B1 for 20, and posted it at 0
+        Moss built a hut on C2 for 20, and posted it at 0
+        Moss built a hut on C3 for 20, and posted it at 0
+        Moss posted A1 at 0, A2 at 0, B2 at 0, B3 at 0, C4 at 0
+        Tax:  You 0, Moss 0, Vera 0, Gull 57
+        """,
+    )
+  })
+}
+
+test "Moss's last prices are 1 if Vera has no coins" with scenarios {
+  scenarios.run(main, autostart: false, () => {
+    expect_ending(
+      2135,
+      "Moss 208, Gull 125, You 60, Vera 0",
+      """
+        Moss bought C4 from the harbor for 9, and posted it at 1
+        Moss posted B2 at 1, C2 at 1, C3 at 1, D3 at 1
+        Tax:  You 0, Moss 1, Vera 0, Gull 11
+        """,
+    )
   })
 }

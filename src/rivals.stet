@@ -1,5 +1,5 @@
 // The computer speculators. Each plans a turn from the public market, and from nothing else.
-import ./market { Action, Market, Player, Price, Verb }
+import ./market { Action, Market, Player, Price, Verb, tide_count }
 import ./shell { Plate }
 import ./valuation { Outlook }
 
@@ -35,12 +35,12 @@ pub fn Temperament.plan(self, market: Market) -> List<Action> uses nothing {
     // If the lot is taken straight away, they should still make their margin on it.
     paid = deals.filter(other => other.plate == deal.plate).sum(other => other.cost)
     least = (paid * (100 + @margin_percent)).ceil_div(100)
-    price = Price(max(@asking_price(imagined, deal.plate), least))
+    price = price_to_post(imagined, Price(max(@asking_price(imagined, deal.plate), least)))
     Action { verb: deal.verb, plate: deal.plate, price }
   })
 
   for plate in imagined.holdings(market.mover()) {
-    price = @asking_price(imagined, plate)
+    price = price_to_post(imagined, @asking_price(imagined, plate))
     if not deals.any(deal => deal.plate == plate) and market.lots[plate]?.price != price {
       actions.push(Action { verb: :post, plate, price })
     }
@@ -83,4 +83,17 @@ fn Temperament.asking_price(self, market: Market, plate: Plate) -> Price {
   }
 
   Price(min(worth * @asking_percent / 100, richest + 1))
+}
+
+// The game's last two turns are Moss's and Vera's. Nobody can buy from her, and she gets no more
+// coins before she moves, so a higher price than these would only add tax. `market` has the mover's
+// deals in it, since they may have paid her.
+fn price_to_post(market: Market, usual: Price) -> Price {
+  if market.tide() != tide_count { return usual }
+  match market.mover() {
+    :vera => 0
+    :moss if market.coins(:vera) < 0 => 0
+    :moss => Price(min(usual, market.coins(:vera) + 1))
+    :gull | :you => usual
+  }
 }

@@ -1,5 +1,5 @@
 import random
-import ./helpers { at, finish_tide, opening_market, pass, risen_market }
+import ./helpers { at, finish_tide, is_closing_turn, opening_market, pass, risen_market }
 import ./market { Signal, Whim }
 
 const rules: [u8] = embed "rules.txt"
@@ -68,7 +68,10 @@ test "a lot that's sold to a rival costs at least a tenth more to buy straight b
     if market.mover() != :you {
       for action in movers_plan(market) {
         lot = market.lots[action.plate] else panic("the plan names a dry plate")
-        if action.verb == :buy { expect 10 * action.price >= 11 * lot.price }
+        if action.verb == :buy and not is_closing_turn(market.tide(), market.mover()) {
+          expect 10 * action.price >= 11 * lot.price
+        }
+
         market.act(action)
       }
     }
