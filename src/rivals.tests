@@ -172,3 +172,71 @@ test "the rules are right about Gull" {
   expect rules_say("Gull thinks that the sea won't come.")
   expect top_bid(:gull, "A1") > fair_worth(:gull, "A1")
 }
+
+fn after_plan(position: Market) -> Market {
+  var market = copy position
+  for action in movers_plan(position) { market.act(action) }
+  market
+}
+
+// The price that the mover would end their turn with on each of their lots, if they dropped none.
+fn usual_prices(position: Market) -> Map<Plate, Int> {
+  var market = copy position, spent = [0; shell.plate_count]
+  rival = market.mover()
+  for action in movers_plan(position) {
+    coins = market.coins(rival)
+    market.act(action)
+    spent[action.plate] += coins - market.coins(rival)
+  }
+
+  Map.of(market.holdings(rival), plate => {
+    with_margin = (spent[plate] * (100 + temperament(rival).margin_percent)).ceil_div(100)
+    (plate, max(temperament(rival).asking_price(market, plate), with_margin))
+  })
+}
+
+test "in any position, only Moss and Vera drop their prices, and only in the last tide" (
+  seed: u32,
+) {
+  for position in wild_positions(seed) {
+    market = after_plan(position)
+    for plate, usual in usual_prices(position) {
+      expected = match (market.tide(), market.mover()) {
+        (12, :vera) => 0
+        (12, :moss) => max(0, min(usual, market.coins(:vera) + 1))
+        else => usual
+      }
+
+      expect market.lots[plate]?.price == Price(expected)
+    }
+
+    // Each move is announced at the price that stands, and no price is posted again unchanged.
+    for action in movers_plan(position) {
+      expect market.lots[action.plate]?.price == action.price
+      expect action.verb != :post or position.lots[action.plate]?.price != action.price
+    }
+  }
+}
+
+test "in any position, dropping the last prices changes nothing but Moss's and Vera's tax" (
+  seed: u32,
+) {
+  position = wild_positions(seed).last_where(market => market.mover() == :moss)
+    else panic("Moss has a last turn")
+  var market = copy position, undropped = copy position
+  while not market.is_over() {
+    market = after_plan(market)
+    usual = usual_prices(undropped)
+    undropped = after_plan(undropped)
+    for plate, price in usual { undropped.post(plate, Price(price)) }
+    pass(edit market)
+    pass(edit undropped)
+  }
+
+  expect market.sales == undropped.sales
+  for player in [Player.you, :gull] { expect market.fortune(player) == undropped.fortune(player) }
+  for player in [Player.moss, :vera] {
+    expect market.appraisal(player) == undropped.appraisal(player)
+    expect market.coins(player) >= undropped.coins(player)
+  }
+}
