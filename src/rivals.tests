@@ -240,3 +240,9 @@ test "in any position, dropping the last prices changes nothing but Moss's and V
     expect market.coins(player) >= undropped.coins(player)
   }
 }
+
+test "the rules explain the last prices" {
+  expect rules_say(
+    "In the last tide, Moss and Vera drop their prices to what keeps off anyone still to move."
+  )
+}

@@ -21,3 +21,5 @@ WORTH     The tables guess what a lot will bring you by the end, after floods
 
 Moss dreads the water, and lets low ground go cheap. Vera prizes a lot beside
 her own, and underprices a stray one. Gull thinks that the sea won't come.
+In the last tide, Moss and Vera drop their prices to what keeps off anyone
+still to move.
