@@ -168,6 +168,26 @@ test "shells vary, and give no clue to when the dives will come" {
   }
 }
 
+data Dive { tide: Int, signal: Signal, goes_deeper: Bool }
+
+fn dives_of(seed: Int) -> List<Dive> {
+  game = Game(seed)
+  var dives = List<Dive>()
+  for tide in 2..=12 {
+    signal = game.turtle.whim_at_end_of(tide - 1).next_signal
+    goes_deeper = game.turtle.whim_at_end_of(tide).goes_deeper
+    if signal != :rise { dives.push(Dive { tide, signal, goes_deeper }) }
+  }
+
+  dives
+}
+
+test "each seed draws its own turtle, so the dives can't be learned by heart" {
+  expect Set.of(List.filled_by(6000, seed => dives_of(seed))).size > 1000
+  expect dives_of(1).map(dive => dive.tide) == [6, 10]
+  expect dives_of(1001).map(dive => dive.tide) == [9, 11]
+}
+
 test "a careful player often wins, as does each rival, and lots change hands" {
   careful = Temperament { outlook: Outlook {}, margin_percent: 25, asking_percent: 65 }
   var wins = [0; 4], forced_sales = 0
