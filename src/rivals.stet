@@ -1,5 +1,6 @@
 // The computer speculators. Each plans a turn from the public market, and from nothing else.
 import ./market { Action, Market, Player, Price, Verb, tide_count }
+import ./rulebook { is_closing, is_in_reach_of_later_mover, is_needlessly_high }
 import ./shell { Plate }
 import ./valuation { Outlook }
 
@@ -21,8 +22,27 @@ data Deal { verb: Verb, plate: Plate, cost: Int, gain: Int }
 
 // Returns the mover's whole turn: the best deals that they can afford, and then new prices.
 pub fn Temperament.plan(self, market: Market) -> List<Action> uses nothing {
+  // A closing turn names no price above the ceiling, and overlooks no lot that's above it.
+  claim if is_closing(market) {
+    every action in result { action.price <= ceiling_after(market, result) }
+  }
+
+  claim if is_closing(market) {
+    every plate: Plate {
+      if market.lots[plate] is some(lot) and lot.owner == market.mover() {
+        lot.price <= ceiling_after(market, result) or any action in result { action.plate == plate }
+      }
+    }
+  }
+
   var imagined = copy market, deals = List<Deal>()
   while @best_deal(imagined) is some(deal) {
+    invariant is_later_in_turn(market, imagined)
+    invariant if market.mover() != :vera {
+      imagined.coins(:vera)
+        == market.coins(:vera) + deals.sum(made => paid_to_vera(market, made.verb, made.plate))
+    }
+
     imagined.act(Action { verb: deal.verb, plate: deal.plate, price: 0 }) catch _ {
       panic("only legal deals are considered")
     }
@@ -39,7 +59,26 @@ pub fn Temperament.plan(self, market: Market) -> List<Action> uses nothing {
     Action { verb: deal.verb, plate: deal.plate, price }
   })
 
-  for plate in imagined.holdings(market.mover()) {
+  proof pays_the_same(market, deals, actions)
+  spec ceiling = ceiling_after(market, actions)
+  holdings = imagined.holdings(market.mover())
+  for done, plate in holdings {
+    invariant if market.mover() != :vera {
+      imagined.coins(:vera) == veras_coins_after(market, actions)
+    }
+
+    invariant if is_closing(market) {
+      every action in actions { action.price <= ceiling }
+    }
+
+    invariant every at, deal in deals { actions.get(at)?.plate == deal.plate }
+    invariant if is_closing(market) {
+      every held in holdings[..done] {
+        (market.lots[held] is some(lot) and lot.price <= ceiling)
+          or any action in actions { action.plate == held }
+      }
+    }
+
     price = price_to_post(imagined, @asking_price(imagined, plate))
     if not deals.any(deal => deal.plate == plate) and market.lots[plate]?.price != price {
       actions.push(Action { verb: :post, plate, price })
@@ -47,6 +86,42 @@ pub fn Temperament.plan(self, market: Market) -> List<Action> uses nothing {
   }
 
   actions
+}
+
+// The most that's worth asking in a closing turn that has these actions.
+pub spec fn ceiling_after(start: Market, actions: [Action]) -> Int {
+  if start.mover() == :vera { return 0 }
+  max(0, veras_coins_after(start, actions) + 1)
+}
+
+pub spec fn veras_coins_after(start: Market, actions: [Action]) -> Int {
+  start.coins(:vera) + actions.sum(action => paid_to_vera(start, action.verb, action.plate))
+}
+
+spec fn paid_to_vera(start: Market, verb: Verb, plate: Plate) -> Int {
+  if verb == :buy and start.lots[plate] is some(lot) and lot.owner == :vera { lot.price } else { 0 }
+}
+
+// Putting prices on the deals doesn't change what they pay Vera.
+proof fn pays_the_same(start: Market, deals: [Deal], actions: [Action]) {
+  require actions.size == deals.size
+  require every at, deal in deals {
+    actions[at].verb == deal.verb and actions[at].plate == deal.plate
+  }
+
+  claim actions.sum(action => paid_to_vera(start, action.verb, action.plate))
+    == deals.sum(deal => paid_to_vera(start, deal.verb, deal.plate))
+
+  if deals.size > 0 {
+    pays_the_same(start, deals[..deals.size - 1], actions[..deals.size - 1])
+  }
+}
+
+// It's the same turn, the mover has kept their lots, and nobody else's has changed.
+pub spec fn is_later_in_turn(start: Market, now: Market) -> Bool {
+  now.turn == start.turn and every plate: Plate {
+    now.owns(start.mover(), plate) or now.lots[plate] == start.lots[plate]
+  }
 }
 
 fn Temperament.best_deal(self, market: Market) -> Deal? {
@@ -89,6 +164,11 @@ fn Temperament.asking_price(self, market: Market, plate: Plate) -> Price {
 // coins before she moves, so a higher price than these would only add tax. `market` has the mover's
 // deals in it, since they may have paid her.
 fn price_to_post(market: Market, usual: Price) -> Price {
+  claim if is_closing(market) { not is_needlessly_high(market, result) } else { result == usual }
+
+  // A price only ever drops, and never to one that a player who is still to move could pay.
+  claim result == usual or (result < usual and not is_in_reach_of_later_mover(market, result))
+
   if market.tide() != tide_count { return usual }
   match market.mover() {
     :vera => 0

@@ -1,6 +1,6 @@
 // The rules of rules.txt and NOTES.md, for claims to use. The numbers are written out again on
 // purpose, so that a slip in the market's tables can't change the rule too.
-import ./market { Action, Lot, Lots, Market, Player, Sale, Signal }
+import ./market { Action, Lot, Lots, Market, Player, Sale, Signal, mover_at }
 import ./shell { Height, Heights, Plate, plate_count }
 
 // Whether the mover may take this action.
@@ -137,4 +137,19 @@ pub spec fn robs_nobody(before: Market, after: Market) -> Bool {
       is_sold or is_washed
     }
   }
+}
+
+// Whether anyone who has a turn after this one has the coins for this price.
+pub spec fn is_in_reach_of_later_mover(market: Market, price: Int) -> Bool {
+  any turn in market.turn + 1..12 * 4 { price <= market.purses[Int(mover_at(turn))] }
+}
+
+// Whether it's Moss's or Vera's turn in the last tide.
+pub spec fn is_closing(market: Market) -> Bool {
+  market.tide() == 12 and market.mover() is :moss | :vera
+}
+
+// Whether a lower price would keep off everyone who is still to move, too.
+pub spec fn is_needlessly_high(market: Market, price: Int) -> Bool {
+  price > 0 and not is_in_reach_of_later_mover(market, price - 1)
 }

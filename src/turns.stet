@@ -1,7 +1,8 @@
 // Takes turns in the public market. The limits in package.stet keep the turtle out of here.
 import ./market { Action, Lot, Market, Player, Reckoning, Signal }
 import ./rivals
-import ./rulebook { is_allowed, is_outcome }
+import ./rulebook { is_allowed, is_closing, is_needlessly_high, is_outcome }
+import ./shell { Plate }
 
 // What to tell the player. `lot` is as it was before the action.
 pub type Event =
@@ -48,10 +49,32 @@ pub fn play_rival(edit market: Market) -> List<Event>? {
   // They're all that happens to the market, and each is true.
   claim if result is some(events) { replayed(old market, events) == market }
 
+  // Moss and Vera leave no higher last price than it takes to keep off everyone still to move.
+  claim if is_closing(market) {
+    every plate: Plate {
+      if market.lots[plate] is some(lot) and lot.owner == market.mover() {
+        not is_needlessly_high(market, lot.price)
+      }
+    }
+  }
+
   plan = try rival_plan(market)
   var events = List<Event>()
-  for action in plan {
+  for done, action in plan {
     invariant replayed(old market, events) == market
+    invariant rivals.is_later_in_turn(old market, market)
+    invariant if market.mover() != :vera {
+      market.coins(:vera) == rivals.veras_coins_after(old market, plan[..done])
+    }
+
+    invariant if is_closing(market) {
+      every plate: Plate {
+        if market.lots[plate] is some(lot) and lot.owner == market.mover() {
+          lot.price <= rivals.ceiling_after(old market, plan)
+            or any at in done..plan.size { plan[at].plate == plate }
+        }
+      }
+    }
 
     events.push(act(edit market, action) catch _ { panic("a rival's plan is legal") })
   }
