@@ -17,7 +17,9 @@ A property game for the terminal. As a giant turtle surfaces, the plates of its 
 | `map`, `lots`, `sales`, `fortunes` | see the shell, what each lot is worth to you, the sales record or who is ahead |
 | `rules`, `help`, `quit` | read the rules, list the commands or leave |
 
-Watch your rivals' coins. A low price is safe for as long as nobody can pay it.
+Watch your rivals' coins. A low price is safe for as long as nobody can pay it. Moss and Vera know that too: they move after you in the last tide, and drop their prices to what keeps off anyone still to move.
+
+"Worth to you" is an estimate. For the tides that have no signal yet it uses flat flood odds, so it ignores that the turtle never dives twice running.
 
 After the last tide you get the whole sales record, the map and the final fortunes.
 
@@ -37,6 +39,9 @@ After the last tide you get the whole sales record, the map and the final fortun
 - A lot that the sea doesn't reach stays as it was, except that the harbor takes a quarter off its own.
 - You only lose a lot by being paid your price, or as a tide ends whose signal put it at risk.
 
+**The last tide**
+- Moss and Vera each end their turn with no price higher than it takes to keep off everyone who is still to move. That covers the lots that they've just bought or built on, so all of Vera's are at 0.
+
 **The turtle's secret**
 - The market, which is all that the rivals see, is set up from the shell alone.
 - In two games that differ only in their turtles, the rivals make the same moves until the tide ends. If both turtles then make the same secret choice of depth and give the same signal, the games stay the same up to your next turn.
@@ -51,7 +56,9 @@ The proofs begin with a parsed command, and stop at the events that are to be pu
 - All that's printed, including the words of a signal. In whole games, the announcement, the status line, the map and the table of lots are checked against the dive that follows, the tables against the market, and the last sales record against the sales that were announced. No line is wider than 80 columns.
 - Which plates adjoin, the order of turns, which plates surface and the harbor's opening price.
 - How often the turtle dives and how deep, and that each tide gets the move that was drawn for it. Also that the shell is no clue to when dives come, that neither it, the signal nor the last dive says whether one will go deeper, and that the seed isn't printed early.
+- That each seed draws its own turtle: 6,000 seeds give more than 1,000 different lists of dives.
 - The rivals' judgment: that they take any lot that they can pay for and value at more than a fifth over its price, that `rules` describes each of them truly, and that each of them and a careful player all win a fair share of games.
+- That Moss's last prices drop no further than they should, that no other turn's do, and that the drops change no sale, and neither your fortune nor Gull's.
 
 In generated games, an onlooker also keeps separate books, works out each tax and rent, and checks every purse, owner and sale.
 
