@@ -12,6 +12,9 @@
 9. Rivals are taxed and bought out by the same rules as I am.
 10. In the last tide, neither Moss nor Vera pays tax on a higher price than it takes to keep off everyone who is still to move.
 11. Their dropping those prices changes no sale, and neither my fortune nor Gull's.
+12. If I end my turn with a lot at its guard price, no rival can pay that before my next turn, unless some rival first buys, builds or changes a price. No lower price assures that.
+13. The `Next:` line, `threats`, guard prices and percentages tell me no more about the turtle than its signal does.
+14. `guard`, a percentage and `all` do exactly what typing those lots and numbers would.
 
 ## Other rules
 - The game's numbers (rents, appraisals, odds and turn order) are in src/rules.txt, which `rules` prints.
@@ -19,9 +22,12 @@
 - A dive takes both the deed and the building, and the owner gets nothing.
 - Unpaid tax is debt, and nothing is foreclosed. A debtor can't buy, even at a price of 0.
 - Land counts in a fortune by its rent, never by its posted price.
-- A price is a whole number from 0 to 9999, which is more than anyone can earn.
+- A posted price is a whole number from 0 to 9999, which is more than anyone can earn. I may type it as `guard`, or as a whole percentage from `0%` to `100%`, whose number is read like any other price's. Anything else spoils the whole line.
+- `all` is a lot's name in `post` alone. If I have no land, it's refused with `You have no land.`, and the rest of the line goes ahead.
+- `threats` lists a lot under a rival by the reach that counts for that lot, so a lot that's sure to be washed may be left out though the table's reach meets its price. Each lot is judged alone, and the rival may not have enough for all that are listed.
+- The rent in `threats` is what the shallowest signaled dive would leave, even for a rival who has no turn in the next tide.
 - A turn has any number of actions. A mistyped line does nothing. If one lot on a line is refused, the others still go ahead.
-- No printed line is wider than 80 columns.
+- No printed line is wider than 80 columns. A long list of lots goes on in the next line.
 - Equal fortunes share the win.
 - The end of the input is the same as `quit`. The seed is only printed afterward, since it gives away the dives.
 - In the turn when a rival buys or builds on a lot, they post it at least a tenth above what they spent on it, except for Moss and Vera in tide 12.
