@@ -1,7 +1,8 @@
 // The tables that the player can ask for.
 import unicode
-import ./market { Market, Player }
+import ./market { Market, Player, tide_count }
 import ./shell { Plate }
+import ./threats
 import ./valuation { Outlook }
 
 pub fn all_lots(market: Market) -> Text {
@@ -38,6 +39,20 @@ fn lot_table(market: Market, plates: [Plate]) -> Text {
 }
 
 fn owner_name(owner: Player?) -> Str { owner?.title else "harbor" }
+
+pub fn next_moves(market: Market) -> Text {
+  lineup = threats.lineup(market)
+  var steps: List<Str> = lineup.this_tide.map(rival => rival.title)
+  if market.tide() == tide_count {
+    steps.push("game ends")
+  } else {
+    steps.push("tide ends")
+    for rival in lineup.next_tide { steps.push(rival.title) }
+    steps.push("you")
+  }
+
+  "Next: {steps.join(", ")}."
+}
 
 pub fn sales(market: Market) -> Text {
   if market.sales.is_empty() { return "Nothing has been sold yet." }

@@ -88,7 +88,15 @@ fn show(market: Market, view: View) -> Text {
 }
 
 fn turn_screen(market: Market) -> Text {
-  "\n{show(market, :map)}\n\n{reports.your_lots(market)}\nCoins: {narration.per_player(market.purses)}\n{status(market)}"
+  """
+
+    {show(market, :map)}
+
+    {reports.your_lots(market)}
+    {reports.next_moves(market)}
+    Coins: {narration.per_player(market.purses)}
+    {status(market)}
+    """
 }
 
 // Rivals buy after the player's last turn, so this is the only chance to see the whole record.

@@ -113,7 +113,7 @@ test "a typed game is played as typed, and shown as it is" (seed: u32, stray_mov
     } else {
       [you, moss, vera, gull] = market.purses
       expect news.contains(
-        "{reports.your_lots(market)}\nCoins: You {you}, Moss {moss}, Vera {vera}, Gull {gull}\n"
+        "{reports.your_lots(market)}\n{reports.next_moves(market)}\nCoins: You {you}, Moss {moss}, Vera {vera}, Gull {gull}\n"
       )
       expect news.contains("coins {you}, rent {market.income(:you)}, tax {market.tax(:you)}.")
       expect_true_tables(edit session, market)
@@ -160,6 +160,24 @@ test "every line of a game fits in 80 columns" (seed: u32, stray_moves: [Action?
   for reply in replies {
     for line in reply.lines() { expect line.size <= 80 }
   }
+}
+
+test "each turn's screen says all that comes before the next, just above the coins" {
+  var session = Session(1), screen = session.greeting()
+  for tide in 1..=12 {
+    steps = match tide {
+      1 | 5 | 9 => "Moss, Vera, Gull, tide ends, Moss, Vera, Gull, you"
+      2 | 6 | 10 => "tide ends, Vera, Gull, you"
+      3 | 7 | 11 => "Moss, tide ends, Gull, you"
+      4 | 8 => "Moss, Vera, tide ends, you"
+      else => "Moss, Vera, game ends"
+    }
+
+    expect screen.contains("\nNext: {steps}.\nCoins: ")
+    screen = session.respond("end")
+  }
+
+  expect not screen.contains("Next:")
 }
 
 test "help has a line for each other command" {
