@@ -1,5 +1,6 @@
-// A fixed shell for tests.
-import ./market { Market, Player, Reckoning, Signal, Whim }
+// A fixed shell for tests, and games of wild play.
+import random
+import ./market { Action, Market, Player, Price, Reckoning, Signal, Verb, Whim }
 import ./shell { Heights, Plate }
 
 // B2 C2 D2 E2 have height 4, C3 D1 D3 E3 F2 have 3, B1 B3 C1 C4 F1 F3 have 2 and the rest have 1.
@@ -34,4 +35,26 @@ pub fn risen_market(signal: Signal) -> Market {
   for _ in 0..5 { _ = finish_tide(edit market) }
   _ = finish_tide(edit market, signal)
   market
+}
+
+// Returns the market as each turn begins, in a game where everyone plays wildly. That reaches
+// positions that sensible play doesn't, such as free lots and deep debts all round.
+pub fn wild_game(seed: Int) -> List<Market> {
+  var rng = random.new(seed), positions = List<Market>()
+  var market = Market(shell.random_heights(edit rng))
+  top_price = [3, 15, 60, 9999][rng.below(4)]
+  while not market.is_over() {
+    positions.push(market)
+    for _ in 0..rng.below(12) {
+      verb = Verb.all[rng.below(3)]
+      plate = shell.plates[rng.below(shell.plate_count)]
+      market.act(Action { verb, plate, price: Price(rng.between(0, top_price)) }) catch _ {}
+    }
+
+    may_dive = market.tide() >= 3
+    next_signal: Signal = if may_dive { Signal.all[rng.below(3)] } else { :rise }
+    _ = market.end_turn(Whim { goes_deeper: rng.chance(0.5), next_signal })
+  }
+
+  positions
 }

@@ -307,6 +307,16 @@ pub table flood_level(signal: Signal, goes_deeper: Bool) -> Int {
   :deep_dive    | true  => 3
 }
 
+// The greatest height that's sure to go under as this tide ends.
+pub fn Market.least_flood_level(self) -> Int { flood_level(@signal, false) }
+
+// The rent that's left to a player after the shallowest dive that the signal allows.
+pub fn Market.best_income(self, player: Player) -> Int {
+  var lots = @lots
+  _ = wash(edit lots, @heights, @least_flood_level())
+  Market { heights: @heights, lots }.income(player)
+}
+
 // Passes play on. After a tide's last turn, taxes are paid, the turtle moves, and then the lots
 // that are left pay rent.
 pub fn Market.end_turn(edit self, whim: Whim) -> Reckoning? {

@@ -17,7 +17,10 @@ pub fn your_lots(market: Market) -> Text {
 
 fn lot_table(market: Market, plates: [Plate]) -> Text {
   var rows: List<List<Text>> = [
-    ["Lot", "Height", "Owner", "Has", "Rent", "Flood", "Price", "Worth to you", "If you build"],
+    [
+      "Lot", "Height", "Owner", "Has", "Rent", "Flood", "Price", "Guard", "Worth to you",
+      "If you build",
+    ],
   ]
   for plate in plates {
     lot = market.lots[plate] else panic("only dry plates are listed")
@@ -29,13 +32,24 @@ fn lot_table(market: Market, plates: [Plate]) -> Text {
       if lot.owner is none { "-" } else { "{market.rent(plate)}" },
       "{valuation.flood_percent(market.signal, market.heights[plate])}%",
       "{lot.price}",
+      if lot.owner == :you { "{threats.guard_price(market, plate)}" } else { "-" },
       "{Outlook {}.worth(market, :you, plate, lot.building)}",
       lot.building.next().map(next => "{Outlook {}.worth(market, :you, plate, next)}") else "-",
     ])
   }
 
-  unicode.format_table(rows, [:left, :right, :left, :left, :right, :right, :right, :right, :right])
-    .trim_end()
+  unicode.format_table(rows, [
+    :left,
+    :right,
+    :left,
+    :left,
+    :right,
+    :right,
+    :right,
+    :right,
+    :right,
+    :right,
+  ]).trim_end()
 }
 
 fn owner_name(owner: Player?) -> Str { owner?.title else "harbor" }

@@ -61,8 +61,8 @@ test "the list of lots has every dry one, with its risk and worth" {
   pass(edit market)
   for name in ["D2", "F2"] { _ = market.buy(at(name), 15) }
   expect your_lots(market) == """
-    Lot  Height  Owner  Has  Rent  Flood  Price  Worth to you  If you build
-    D2        4  You    -       3     0%     15            16            33
-    F2        3  You    -       4    50%     15             9            18
+    Lot  Height  Owner  Has  Rent  Flood  Price  Guard  Worth to you  If you build
+    D2        4  You    -       3     0%     15     61            16            33
+    F2        3  You    -       4    50%     15     61             9            18
     """
 }

@@ -1,6 +1,5 @@
-import random
-import ./helpers { at, finish_tide, is_closing_turn, opening_market, pass, risen_market }
-import ./market { Signal, Whim }
+import ./helpers { at, finish_tide, is_closing_turn, opening_market, pass, risen_market, wild_game }
+import ./market { Signal }
 
 const rules: [u8] = embed "rules.txt"
 
@@ -80,26 +79,8 @@ test "a lot that's sold to a rival costs at least a tenth more to buy straight b
   }
 }
 
-// Returns the market at each rival's turn, in a game where everyone plays wildly. That reaches
-// positions that sensible play doesn't, such as free lots and deep debts all round.
 fn wild_positions(seed: Int) -> List<Market> {
-  var rng = random.new(seed), positions = List<Market>()
-  var market = Market(shell.random_heights(edit rng))
-  top_price = [3, 15, 60, 9999][rng.below(4)]
-  while not market.is_over() {
-    if market.mover() != :you { positions.push(market) }
-    for _ in 0..rng.below(12) {
-      verb = Verb.all[rng.below(3)]
-      plate = shell.plates[rng.below(shell.plate_count)]
-      market.act(Action { verb, plate, price: Price(rng.between(0, top_price)) }) catch _ {}
-    }
-
-    may_dive = market.tide() >= 3
-    next_signal: Signal = if may_dive { Signal.all[rng.below(3)] } else { :rise }
-    _ = market.end_turn(Whim { goes_deeper: rng.chance(0.5), next_signal })
-  }
-
-  positions
+  wild_game(seed).filter(market => market.mover() != :you)
 }
 
 test "in any position, a rival's plan is legal and leaves no bargain that they could pay for" (

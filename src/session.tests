@@ -1,6 +1,7 @@
 import ./market { Player, Verb }
 import ./rivals { Temperament }
 import ./shell { name_of }
+import ./threats
 import ./valuation { Outlook }
 
 const careful = Temperament { outlook: Outlook {}, margin_percent: 25, asking_percent: 65 }
@@ -82,7 +83,8 @@ fn expect_true_tables(edit session: Session, market: Market) {
       == "{market.heights[plate]} {lot.owner?.title else "harbor"} {["-", "hut", "inn"][Int(lot.building)]}"
     expect row[4] == if lot.owner is none { "-" } else { "{market.rent(plate)}" }
     expect row[6] == "{lot.price}"
-    expect row[7] == "{Outlook {}.worth(market, :you, plate, lot.building)}"
+    expect row[7] == if lot.owner == :you { "{threats.guard_price(market, plate)}" } else { "-" }
+    expect row[8] == "{Outlook {}.worth(market, :you, plate, lot.building)}"
   }
 
   fortunes = rows(session.respond("fortunes")).map(row => "{row[0]} {row[2]} {row[4]}")

@@ -1,5 +1,8 @@
-// Who moves before the player does again, from the public market alone.
+// Who moves before the player does again, and what they could pay, from the public market alone.
 import ./market { Market, Player, mover_at, player_count, tide_count }
+import ./shell { Plate }
+
+pub const rivals = [Player.moss, :vera, :gull]
 
 // The rivals who have a turn before the player's next, in order.
 pub data Lineup { this_tide: List<Player> = [], next_tide: List<Player> = [] }
@@ -19,4 +22,35 @@ pub fn lineup(market: Market) -> Lineup {
   }
 
   ahead
+}
+
+// The most that the rival could have in hand on one of these turns, if no rival acted meanwhile.
+fn Lineup.reach(self, market: Market, rival: Player) -> Int? {
+  coins = market.coins(rival)
+  moves_now = @this_tide.has(rival)
+  if not @next_tide.has(rival) {
+    return if moves_now { coins } else { none }
+  }
+
+  after_tide = coins - market.tax(rival) + market.best_income(rival)
+  if moves_now { max(coins, after_tide) } else { after_tide }
+}
+
+pub fn reach(market: Market, rival: Player) -> Int? { lineup(market).reach(market, rival) }
+
+// The rival's reach on the turns when this lot could still be the player's.
+fn reach_for_lot(market: Market, rival: Player, plate: Plate) -> Int? {
+  var ahead = lineup(market)
+  if market.heights[plate] <= market.least_flood_level() { ahead.next_tide.clear() }
+  ahead.reach(market, rival)
+}
+
+// The lowest price for this lot that's beyond every rival's reach.
+pub fn guard_price(market: Market, plate: Plate) -> Int {
+  var price = 0
+  for rival in rivals {
+    if reach_for_lot(market, rival, plate) is some(coins) { price = max(price, coins + 1) }
+  }
+
+  price
 }
