@@ -2,7 +2,7 @@
 import ./market { Action, Price, Verb }
 import ./shell
 
-pub type View = map | lots | sales | fortunes | rules | help
+pub type View = map | lots | threats | sales | fortunes | rules | help
 pub type Command = act(List<Action>) | show(View) | end_turn | quit | nothing
 
 pub table Mistake | message: Str {

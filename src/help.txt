@@ -4,6 +4,7 @@ post D2 40    Change your price. These three take several lots: post D2 40 C3 25
 end           End your turn
 map           Show the shell
 lots          List the lots, with a guess at what each is worth to you
+threats       Show who moves before your next turn, and what they can afford
 sales         Show the record of sales
 fortunes      Show who is ahead
 rules         Explain rent, dives and your rivals

@@ -97,7 +97,7 @@ fn describe_loss(plate: Plate, lot: Lot) -> Text {
   }
 }
 
-fn wrap(text: Str) -> List<Text> {
+pub fn wrap(text: Str) -> List<Text> {
   wrapping.at_spaces(text, F64(terminal_width), word => F64(word.size))
 }
 

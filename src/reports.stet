@@ -1,6 +1,7 @@
 // The tables that the player can ask for.
 import unicode
 import ./market { Market, Player, tide_count }
+import ./narration
 import ./shell { Plate }
 import ./threats
 import ./valuation { Outlook }
@@ -66,6 +67,37 @@ pub fn next_moves(market: Market) -> Text {
   }
 
   "Next: {steps.join(", ")}."
+}
+
+pub fn all_threats(market: Market) -> Text {
+  "{next_moves(market)}\n{reach_table(market)}\n{lots_in_reach(market)}"
+}
+
+fn reach_table(market: Market) -> Text {
+  var rows: List<List<Text>> = [["Rival", "Coins", "Tax", "Rent", "Reach"]]
+  for rival in threats.rivals {
+    rows.push([
+      rival.title,
+      "{market.coins(rival)}",
+      "{market.tax(rival)}",
+      "{market.best_income(rival)}",
+      threats.reach(market, rival).map(coins => "{coins}") else "-",
+    ])
+  }
+
+  unicode.format_table(rows, [:left, :right, :right, :right, :right]).trim_end()
+}
+
+fn lots_in_reach(market: Market) -> Text {
+  var lines = List<Text>()
+  for rival in threats.rivals {
+    names = threats.lots_in_reach(market, rival).map(plate => shell.name_of(plate))
+    if not names.is_empty() {
+      lines.append(narration.wrap("{rival.title} can afford {names.join(", ")}."))
+    }
+  }
+
+  if lines.is_empty() { "No lot of yours is in reach." } else { lines.join("\n") }
 }
 
 pub fn sales(market: Market) -> Text {

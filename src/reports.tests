@@ -66,3 +66,23 @@ test "the list of lots has every dry one, with its risk and worth" {
     F2        3  You    -       4    50%     15     61             9            18
     """
 }
+
+test "a long list of lots in reach is split to fit the terminal" {
+  var market = opening_market()
+  for _ in 0..8 { _ = finish_tide(edit market) }
+  for _ in 0..2 {
+    for plate in shell.plates {
+      _ = market.buy(plate, 0) catch _ { continue }
+    }
+
+    _ = finish_tide(edit market)
+    while market.mover() != :you { pass(edit market) }
+  }
+
+  expect lots_in_reach(market) == """
+    Moss can afford A1, A2, B1, B2, B3, C1, C2, C3, C4, D1, D2, D3, E1, E2, E3, E4,
+    F1, F2, F3, G1, G2.
+    Gull can afford A1, A2, B1, B2, B3, C1, C2, C3, C4, D1, D2, D3, E1, E2, E3, E4,
+    F1, F2, F3, G1, G2.
+    """
+}

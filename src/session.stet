@@ -80,6 +80,7 @@ fn show(market: Market, view: View) -> Text {
   match view {
     :map => "{shell_map.draw(market)}\n{shell_map.legend}"
     :lots => reports.all_lots(market)
+    :threats => reports.all_threats(market)
     :sales => reports.sales(market)
     :fortunes => reports.fortunes(market)
     :rules => rules.trim_end().utf8_lossy()

@@ -197,3 +197,53 @@ test "leaving early shows the fortunes" {
     == "You swim for shore in tide 1.\n{reports.fortunes(session.game.market)}"
   expect session.is_over()
 }
+
+// A game in which the player has only typed `end`, this many times.
+fn after_ends(seed: Int, count: Int) -> Session {
+  var session = Session(seed)
+  for _ in 0..count { _ = session.respond("end") }
+  session
+}
+
+// The lines of `threats` that follow its table.
+fn Session.warnings(edit self) -> Text { @respond("threats").lines()[5..].join("\n") }
+
+// A lot's price and guard price, as `lots` shows them.
+fn Session.prices_of(edit self, name: Str) -> Text {
+  lots = rows(@respond("lots"))
+  row = lots.first_where(row => row[0] == name) else panic("the lot is listed")
+  "{row[6]}, guard {row[7]}"
+}
+
+test "a rival who has no turn before the player's next has no reach" {
+  var session = Session(1)
+  _ = session.respond("buy D2 40")
+  expect session.respond("end").contains("\nNext: tide ends, Vera, Gull, you.\n")
+  expect session.prices_of("D2") == "40, guard 21"
+  expect session.prices_of("C1") == "27, guard -"
+  expect session.respond("threats") == """
+    Next: tide ends, Vera, Gull, you.
+    Rival  Coins  Tax  Rent  Reach
+    Moss      15    6     9      -
+    Vera      15    6     9     18
+    Gull      16    6    10     20
+    No lot of yours is in reach.
+    """
+
+  _ = session.respond("post D2 19")
+  expect session.warnings() == "Gull can afford D2."
+}
+
+test "in the last tide, only the coins of Moss and Vera count, and a debtor can afford nothing" {
+  var session = after_ends(365, 11)
+  _ = session.respond("buy C1 0")
+  expect session.respond("threats") == """
+    Next: Moss, Vera, game ends.
+    Rival  Coins  Tax  Rent  Reach
+    Moss      87   37    90     87
+    Vera      -1    0     0     -1
+    Gull      30   57   141      -
+    Moss can afford C1.
+    """
+  expect session.prices_of("C1") == "0, guard 88"
+}

@@ -54,3 +54,12 @@ pub fn guard_price(market: Market, plate: Plate) -> Int {
 
   price
 }
+
+// The player's lots whose posted prices the rival's reach meets.
+pub fn lots_in_reach(market: Market, rival: Player) -> List<Plate> {
+  market.holdings(:you).filter(plate => {
+    market.lots[plate] is some(lot)
+      and reach_for_lot(market, rival, plate) is some(coins)
+      and lot.price <= coins
+  })
+}

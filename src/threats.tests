@@ -78,11 +78,14 @@ fn idle_turns(start: Market) -> List<Market> {
 fn could_be_taken(start: Market, plate: Plate, price: Int) -> Bool {
   var market = copy start
   market.post(plate, Price(price)) catch _ { panic("the lot is the player's") }
-  idle_turns(market).any(turn => {
-    var after = copy turn
-    sale = after.buy(plate, 0) catch _ { return false }
-    sale.seller == :you
-  })
+  idle_turns(market).any(turn => can_take(turn, plate))
+}
+
+// Whether the mover can buy this lot from the player.
+fn can_take(turn: Market, plate: Plate) -> Bool {
+  var market = copy turn
+  sale = market.buy(plate, 0) catch _ { return false }
+  sale.seller == :you
 }
 
 test "in any position, no idle rival can buy at the guard price, and one could at a coin less" (
@@ -99,6 +102,19 @@ test "in any position, no idle rival can buy at the guard price, and one could a
       price = guard_price(market, plate)
       expect not could_be_taken(market, plate, price)
       expect price == 0 or could_be_taken(market, plate, price - 1)
+    }
+  }
+}
+
+test "in any position, the lots in a rival's reach are those that they could buy if all were idle" (
+  seed: u32,
+) {
+  for market in wild_game(seed).filter(market => market.mover() == :you) {
+    turns = idle_turns(market)
+    for rival in rivals {
+      expect lots_in_reach(market, rival) == market.holdings(:you).filter(plate => {
+        turns.any(turn => turn.mover() == rival and can_take(turn, plate))
+      })
     }
   }
 }
