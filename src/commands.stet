@@ -1,22 +1,26 @@
 // Reads the lines that the player types.
-import ./market { Action, Price, Verb }
-import ./shell
+import ./market { Price, Verb }
+import ./pricing { Asking, Percent }
+import ./shell { Plate }
 
 pub type View = map | lots | threats | sales | fortunes | rules | help
-pub type Command = act(List<Action>) | show(View) | end_turn | quit | nothing
+pub type Command = act(List<Order>) | show(View) | end_turn | quit | nothing
+
+// An action as it was typed, before its price is worked out.
+pub data Order { verb: Verb, plate: Plate, asking: Asking }
 
 pub table Mistake | message: Str {
   unknown_command | "That isn't a command. Type help for the list."
   unknown_lot     | "There's no such lot. Use a name from the map, such as D2."
   missing_price   | "Name a lot, and then the price that you'll post for it, as in D2 30."
-  bad_price       | "A price is a whole number from 0 to 9999."
+  bad_price       | "A price is a whole number from 0 to 9999, 0% to 100%, or guard."
 }
 
 pub fn parse(line: Str) -> Command {
   lowered = line.lower_ascii()
   words = lowered.words().list()
   first = words.first() else return :nothing
-  if Verb.from_name(first) is some(verb) { return :act(parse_actions(verb, words[1..])) }
+  if Verb.from_name(first) is some(verb) { return :act(parse_orders(verb, words[1..])) }
 
   match words {
     ["end"] => :end_turn
@@ -26,16 +30,21 @@ pub fn parse(line: Str) -> Command {
   }
 }
 
-fn parse_actions(verb: Verb, words: [Str]) -> List<Action> {
+fn parse_orders(verb: Verb, words: [Str]) -> List<Order> {
   if words.is_empty() { fail Mistake.missing_price }
-  var actions = List<Action>()
+  var orders = List<Order>()
   for pair in words.chunks(2) {
     plate = shell.plate_named(pair[0]) else fail Mistake.unknown_lot
-    digits = pair.get(1) else fail Mistake.missing_price
-    number = digits.to_int() else fail Mistake.bad_price
-    price = Price.of(number) else fail Mistake.bad_price
-    actions.push(Action { verb, plate, price })
+    price = pair.get(1) else fail Mistake.missing_price
+    asking = parse_asking(price) else fail Mistake.bad_price
+    orders.push(Order { verb, plate, asking })
   }
 
-  actions
+  orders
+}
+
+fn parse_asking(word: Str) -> Asking? {
+  if word == "guard" { return :guard }
+  if word.strip_suffix("%") is some(digits) { return :share(try Percent.of(try digits.to_int())) }
+  :exactly(try Price.of(try word.to_int()))
 }

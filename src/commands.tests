@@ -1,11 +1,14 @@
+import ./market { Action }
+
 test "any action can be typed" (action: Action) {
-  expect parse("{action.verb.name} {shell.name_of(action.plate)} {action.price}") == :act([action])
+  expect parse("{action.verb.name} {shell.name_of(action.plate)} {action.price}")
+    == :act([Order { verb: action.verb, plate: action.plate, asking: :exactly(action.price) }])
 }
 
 test "case and spacing don't matter, and a line can name several lots" {
   expect parse("  POST a1 0\tA2  9999 ") == :act([
-    Action { verb: :post, plate: 0, price: 0 },
-    Action { verb: :post, plate: 1, price: 9999 },
+    Order { verb: :post, plate: 0, asking: :exactly(0) },
+    Order { verb: :post, plate: 1, asking: :exactly(9999) },
   ])
   expect parse(" End") == :end_turn
   expect parse("map") == :show(:map)
@@ -15,6 +18,20 @@ test "case and spacing don't matter, and a line can name several lots" {
 test "a price has to be in range" {
   expect parse(
     "buy D2 {each("-1", "10000", "1.5", "lots", "99999999999999999999")}"
+  ) fails :bad_price
+}
+
+test "a price can be guard, or any whole percentage" {
+  (verb, percent) = (each(Verb.all), each(0..=100))
+  expect parse("{verb.name} A1 Guard A2 {percent}%") == :act([
+    Order { verb, plate: 0, asking: :guard },
+    Order { verb, plate: 1, asking: :share(Percent(percent)) },
+  ])
+}
+
+test "nothing else is a percentage" {
+  expect parse(
+    "post D2 {each("101%", "-1%", "7.5%", "%", "5%%", "%5", "guard%", "guards")}"
   ) fails :bad_price
 }
 

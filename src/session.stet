@@ -1,9 +1,11 @@
 // The conversation with the player: a line comes in, and some lines go out.
-import ./commands { View }
+import ./commands { Order, View }
 import ./game { Game }
-import ./market { Action, Market }
+import ./market { Market, Verb }
 import ./narration { narrate }
+import ./pricing { Asking }
 import ./reports
+import ./shell { Plate }
 import ./shell_map
 
 const help: [u8] = embed "help.txt"
@@ -44,7 +46,7 @@ pub fn Session.respond(edit self, line: Str) -> Text {
 
   command = commands.parse(line) catch mistake { return mistake.message }
   match command {
-    :act(actions) => @act(actions)
+    :act(orders) => @act(orders)
     :show(view) => show(@game.market, view)
     :end_turn => @end_turn()
     :quit => @quit()
@@ -52,17 +54,19 @@ pub fn Session.respond(edit self, line: Str) -> Text {
   }
 }
 
-fn Session.act(edit self, actions: [Action]) -> Text {
+fn Session.act(edit self, orders: [Order]) -> Text {
   var reply = ""
-  for action in actions {
-    outcome = narrate([@game.act(action)]) catch refusal {
-      narration.explain(refusal, action.plate, @game.market.coins(:you))
-    }
-
-    reply.add("{outcome}\n")
+  for order in orders {
+    reply.add("{@act_on_lot(order.verb, order.plate, order.asking)}\n")
   }
 
   reply + status(@game.market)
+}
+
+fn Session.act_on_lot(edit self, verb: Verb, plate: Plate, asking: Asking) -> Text {
+  narrate([@game.act(pricing.action_for(@game.market, verb, plate, asking))]) catch refusal {
+    narration.explain(refusal, plate, @game.market.coins(:you))
+  }
 }
 
 fn Session.end_turn(edit self) -> Text {

@@ -1,4 +1,4 @@
-import ./market { Player, Verb }
+import ./market { Action, Player }
 import ./rivals { Temperament }
 import ./shell { name_of }
 import ./threats
@@ -205,6 +205,17 @@ fn after_ends(seed: Int, count: Int) -> Session {
   session
 }
 
+// The reply to some actions, without the status line.
+fn Session.outcome_of(edit self, line: Str) -> Text {
+  (outcome, _) = @respond(line).cut_text("\n{status(@game.market)}")
+  outcome
+}
+
+// The rows of the table in `threats`.
+fn Session.reaches(edit self) -> Text {
+  rows(@respond("threats"))[1..4].map(row => row.join(" ")).join(", ")
+}
+
 // The lines of `threats` that follow its table.
 fn Session.warnings(edit self) -> Text { @respond("threats").lines()[5..].join("\n") }
 
@@ -215,7 +226,7 @@ fn Session.prices_of(edit self, name: Str) -> Text {
   "{row[6]}, guard {row[7]}"
 }
 
-test "a rival who has no turn before the player's next has no reach" {
+test "a reach counts only the turns before the player's next, and follows each deal" {
   var session = Session(1)
   _ = session.respond("buy D2 40")
   expect session.respond("end").contains("\nNext: tide ends, Vera, Gull, you.\n")
@@ -232,6 +243,12 @@ test "a rival who has no turn before the player's next has no reach" {
 
   _ = session.respond("post D2 19")
   expect session.warnings() == "Gull can afford D2."
+
+  // A guard price counts the seller's new coins and lost lot, and no other price follows it.
+  expect session.outcome_of("buy C1 guard") == "You bought C1 from Vera for 27, and posted it at 43"
+  expect session.reaches() == "Moss 15 6 9 -, Vera 42 3 3 42, Gull 16 6 10 20"
+  expect session.prices_of("D2") == "19, guard 43"
+  expect session.warnings() == "Vera can afford D2.\nGull can afford D2."
 }
 
 test "in the last tide, only the coins of Moss and Vera count, and a debtor can afford nothing" {
@@ -246,4 +263,93 @@ test "in the last tide, only the coins of Moss and Vera count, and a debtor can 
     Moss can afford C1.
     """
   expect session.prices_of("C1") == "0, guard 88"
+}
+
+test "a percentage counts the new building, and a bad price spoils its whole line" {
+  var session = Session(1)
+  _ = session.respond("buy D2 40")
+  expect session.outcome_of("build D2 70%") == "You built a hut on D2 for 20, and posted it at 35"
+  expect session.respond("post D2 {each("101%", "7.5%", "%", "guard C2 -1%")}")
+    == "A price is a whole number from 0 to 9999, 0% to 100%, or guard."
+  expect session.respond("build all 5")
+    == "There's no such lot. Use a name from the map, such as D2."
+  expect session.prices_of("D2") == "35, guard 61"
+}
+
+test "a lot that's sure to be washed needs no guarding by the tide's last mover" {
+  var session = after_ends(1, 5)
+  expect session.outcome_of("buy A1 guard G1 guard").count("You bought") == 2
+  expect (session.prices_of("A1"), session.prices_of("G1")) == ("0, guard 0", "37, guard 37")
+  expect session.warnings() == "No lot of yours is in reach."
+}
+
+test "under a signal, a reach has the rent that the shallowest dive leaves" {
+  var session = after_ends(29, 8)
+  _ = session.respond("buy C1 guard F3 guard")
+  expect (session.prices_of("C1"), session.prices_of("F3")) == ("74, guard 74", "56, guard 56")
+  expect session.reaches() == "Moss 52 26 32 58, Vera 55 23 41 73, Gull 43 25 44 62"
+  expect threats.rivals.map(rival => session.game.market.income(rival)) == [72, 49, 58]
+  expect session.warnings() == "No lot of yours is in reach."
+}
+
+test "a guard price is no promise, since one rival can pay another" {
+  var session = after_ends(23, 4)
+  expect session.outcome_of("buy C3 guard").ends_with("and posted it at 36")
+  expect threats.reach(session.game.market, :vera) == 35
+  news = session.respond("end")
+  expect news.contains("Moss bought B1 from Vera for 13,")
+  expect news.contains("** Vera bought C3 from you for 36,")
+}
+
+// Types the order with a number, which a player finds by making the deal and then reading `lots`.
+fn Session.type_by_hand(edit self, verb: Verb, name: Str, asking: Asking) -> Text {
+  var trial = copy self
+  _ = trial.respond("{verb.name} {name} 77")
+  lots = rows(trial.respond("lots"))
+
+  // If the lot isn't theirs by then, the deal is refused at any price.
+  row = lots.first_where(row => row[0] == name and row[2] == "You")
+    else return @outcome_of("{verb.name} {name} 77")
+  guard = row[7].to_int() else panic("a guard price is a number")
+  worth = row[8].to_int() else panic("a worth is a number")
+  number = match asking {
+    :exactly(price) => Int(price)
+    :guard => guard
+    :share(percent) => min(worth * percent / 100, guard)
+  }
+
+  @outcome_of("{verb.name} {name} {number}")
+}
+
+table word_for(asking: Asking) -> Text {
+  :exactly(price) => "{price}"
+  :guard          => "guard"
+  :share(percent) => "{percent}%"
+}
+
+// Each line has the careful player's deals of one kind, and then a lot that's likely to be refused.
+test "guard and a percentage do just what typing their numbers would" (
+  seed: u32,
+  askings: [Asking; 5],
+  stray: Plate,
+) {
+  var session = Session(seed), by_hand = Session(seed), count = 0
+  while not session.is_over() {
+    plan = careful.plan(session.game.market)
+    for verb in Verb.all {
+      var line = "{verb.name}", expected = List<Text>()
+      for plate in plan.filter(action => action.verb == verb).map(action => action.plate)
+          + [stray] {
+        asking = askings[count % askings.size]
+        count += 1
+        line.add(" {name_of(plate)} {word_for(asking)}")
+        expected.push(by_hand.type_by_hand(verb, name_of(plate), asking))
+      }
+
+      expect session.outcome_of(line) == expected.join("\n")
+      expect session == by_hand
+    }
+
+    expect session.respond("end") == by_hand.respond("end")
+  }
 }
