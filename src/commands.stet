@@ -6,8 +6,9 @@ import ./shell { Plate }
 pub type View = map | lots | threats | sales | fortunes | rules | help
 pub type Command = act(List<Order>) | show(View) | end_turn | quit | nothing
 
-// An action as it was typed, before its price is worked out.
-pub data Order { verb: Verb, plate: Plate, asking: Asking }
+// An action as it was typed, before its lots and prices are worked out.
+pub data Order { verb: Verb, target: Target, asking: Asking }
+pub type Target = lot(Plate) | all_yours
 
 pub table Mistake | message: Str {
   unknown_command | "That isn't a command. Type help for the list."
@@ -34,13 +35,18 @@ fn parse_orders(verb: Verb, words: [Str]) -> List<Order> {
   if words.is_empty() { fail Mistake.missing_price }
   var orders = List<Order>()
   for pair in words.chunks(2) {
-    plate = shell.plate_named(pair[0]) else fail Mistake.unknown_lot
+    target = parse_target(verb, pair[0]) else fail Mistake.unknown_lot
     price = pair.get(1) else fail Mistake.missing_price
     asking = parse_asking(price) else fail Mistake.bad_price
-    orders.push(Order { verb, plate, asking })
+    orders.push(Order { verb, target, asking })
   }
 
   orders
+}
+
+fn parse_target(verb: Verb, word: Str) -> Target? {
+  if verb == :post and word == "all" { return :all_yours }
+  :lot(try shell.plate_named(word))
 }
 
 fn parse_asking(word: Str) -> Asking? {

@@ -57,7 +57,15 @@ pub fn Session.respond(edit self, line: Str) -> Text {
 fn Session.act(edit self, orders: [Order]) -> Text {
   var reply = ""
   for order in orders {
-    reply.add("{@act_on_lot(order.verb, order.plate, order.asking)}\n")
+    plates: List<Plate> = match order.target {
+      :lot(plate) => [plate]
+      :all_yours => @game.market.holdings(:you)
+    }
+
+    if plates.is_empty() { reply.add("You have no land.\n") }
+    for plate in plates {
+      reply.add("{@act_on_lot(order.verb, plate, order.asking)}\n")
+    }
   }
 
   reply + status(@game.market)

@@ -265,6 +265,21 @@ test "in the last tide, only the coins of Moss and Vera count, and a debtor can 
   expect session.prices_of("C1") == "0, guard 88"
 }
 
+test "all stands for each of the player's lots, and mixes with named ones" {
+  var session = Session(1)
+  expect session.outcome_of("post all 5") == "You have no land."
+  expect session.outcome_of("post all 5 D2 5") == "You have no land.\nD2 isn't yours."
+  expect session.outcome_of("buy D2 guard C2 70%") == """
+    You bought D2 from the harbor for 24, and posted it at 61
+    You bought C2 from the harbor for 24, and posted it at 29
+    """
+  expect session.warnings() == "Moss can afford C2.\nVera can afford C2.\nGull can afford C2."
+  expect session.outcome_of("post all 70% D2 33")
+    == "You posted C2 at 29\nYou posted D2 at 29\nYou posted D2 at 33"
+  expect session.warnings()
+    == "Moss can afford C2, D2.\nVera can afford C2, D2.\nGull can afford C2, D2."
+}
+
 test "a percentage counts the new building, and a bad price spoils its whole line" {
   var session = Session(1)
   _ = session.respond("buy D2 40")
@@ -351,5 +366,19 @@ test "guard and a percentage do just what typing their numbers would" (
     }
 
     expect session.respond("end") == by_hand.respond("end")
+  }
+}
+
+test "all does just what naming each lot in the table would" (seed: u32, askings: [Asking; 12]) {
+  var session = Session(seed)
+  for asking in askings {
+    for action in careful.plan(session.game.market) { _ = session.respond(typed(action)) }
+    var by_hand = copy session
+    lots = rows(by_hand.respond("lots")).filter(row => row[2] == "You")
+    named = lots.map(row => by_hand.type_by_hand(:post, row[0], asking))
+    expected = if lots.is_empty() { "You have no land." } else { named.join("\n") }
+    expect session.outcome_of("post all {word_for(asking)}") == expected
+    expect session == by_hand
+    _ = session.respond("end")
   }
 }
