@@ -13,6 +13,8 @@ A property game for the terminal. As a giant turtle surfaces, the plates of its 
 | `buy D2 30` | pay D2's posted price, and post it at 30 |
 | `build D2 50` | put up a hut, or make a hut an inn, and post it at 50 |
 | `post D2 40` | change your price |
+| `buy D2 guard`, `build D2 70%`, `post all 70% D2 guard` | have the price worked out for you, as below |
+| `threats` | see who moves before your next turn, and which of your lots they can afford |
 | `end` | end your turn |
 | `map`, `lots`, `sales`, `fortunes` | see the shell, what each lot is worth to you, the sales record or who is ahead |
 | `rules`, `help`, `quit` | read the rules, list the commands or leave |
@@ -22,6 +24,20 @@ Watch your rivals' coins. A low price is safe for as long as nobody can pay it. 
 "Worth to you" is an estimate. For the tides that have no signal yet it uses flat flood odds, so it ignores that the turtle never dives twice running.
 
 After the last tide you get the whole sales record, the map and the final fortunes.
+
+### Pricing against your rivals
+
+Each turn's screen says all that comes before your next turn, as in `Next: Moss, tide ends, Gull, you.`
+
+A rival's **reach** is the most that they could have in hand on any of those turns, if no rival bought, built or changed a price meanwhile. On a turn in this tide, that's their coins. On a turn in the next, it's their coins, less today's tax, plus their rent. Under a dive signal, that's the rent left by the shallowest dive that the signal allows. With both turns it's the larger, and with neither they have no reach. `threats` shows these sums, and the lots of yours that each rival can afford.
+
+A lot's **guard price**, in the tables' `Guard` column, is one more than the greatest reach, or 0 if there's none or it's negative. For a lot that's sure to be washed, only this tide's turns count. **A guard price is no promise,** since rivals can raise coins by their own moves: one may buy from another, or post less and save tax.
+
+Wherever `buy`, `build` or `post` takes a price, you may also type:
+- `guard`, for the lot's guard price.
+- `0%` to `100%`, for that share of its "Worth to you", rounded down, or its guard price if that's lower.
+
+The figure is worked out just after that lot's own deal, and lots on a line go from left to right. The reply gives the number, and nothing adjusts it later, so post again after you've paid a rival. In `post` alone, `all` stands for each of your lots, and mixes with named ones.
 
 ## What's proved
 

@@ -9,3 +9,9 @@ sales         Show the record of sales
 fortunes      Show who is ahead
 rules         Explain rent, dives and your rivals
 quit          Leave the game
+
+A price may also be guard, which is just above what any rival can have in hand
+before your next turn (see the Next line), or 0% to 100% of a lot's worth to
+you, up to its guard price. With post, all is each of your lots:
+post all 70% D2 guard
+A guard price is no promise, since rivals can raise coins by their own moves.

@@ -18,6 +18,21 @@ FORTUNE   Your coins, plus 2, 3, 4 or 5 tides of each lot's rent, by its
           height.
 WORTH     The tables guess what a lot will bring you by the end, after floods
           and tax. Posting less saves tax, but tempts anyone who has the coins.
+REACH     The Next line gives all that comes before your next turn. A rival's
+          reach is the most that they could have in hand on those turns, if no
+          rival bought, built or changed a price. In this tide, that's their
+          coins. In the next, it's their coins, less tax, plus the rent left
+          by the shallowest dive that the signal allows. With no turn, they
+          have no reach. Type threats to see who can afford which of your lots.
+GUARD     A lot's guard price is one more than the greatest reach, or 0 if
+          there's none or it's negative. If the lot is sure to be washed, only
+          this tide's turns count. A guard price is no promise, since rivals
+          can raise coins by their own moves.
+NAMING    For a price, you may type guard, or 0% to 100% for that share of the
+          lot's worth to you, rounded down, or its guard price if that's lower.
+          Each is worked out just after that lot's own deal, from left to
+          right, and nothing adjusts it later. With post, all stands for each
+          of your lots, as in post all 70% D2 guard.
 
 Moss dreads the water, and lets low ground go cheap. Vera prizes a lot beside
 her own, and underprices a stray one. Gull thinks that the sea won't come.

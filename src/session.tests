@@ -186,8 +186,22 @@ test "help has a line for each other command" {
   names = Verb.all.map(verb => verb.name) + View.all.map(view => view.name) + ["end", "quit"]
   var session = Session(1)
   reply = session.respond("help")
-  expect reply.lines().map(line => line.cut(' ').0).sorted()
+  (list, _) = reply.cut_text("\n\n")
+  expect list.lines().map(line => line.cut(' ').0).sorted()
     == names.filter(name => name != "help").sorted()
+}
+
+test "help and the rules explain the ways to name a price, and warn that guard is no promise" {
+  var session = Session(1)
+  page = session.respond(each("help", "rules")).replace("\n", " ")
+  text = page.words().list().join(" ")
+  for words in ["Next line", "threats", "0% to 100%", "post all 70% D2 guard"] {
+    expect text.contains(words)
+  }
+
+  expect text.contains(
+    "A guard price is no promise, since rivals can raise coins by their own moves."
+  )
 }
 
 test "leaving early shows the fortunes" {

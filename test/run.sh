@@ -32,6 +32,16 @@ test "$(tail -n 1 third)" != "$(tail -n 1 first)"
 test "$(grep -c "^That isn't a command" out)" = 2
 test "$(grep -c '^Tax:  You 1000,' out)" = 12
 
+# A very long line of prices to work out is answered in full.
+{
+  printf 'buy D2 1 C2 1\npost'
+  yes ' all 70% D2 guard' | head -n 20000 | tr -d '\n'
+  printf '\nthreats\n'
+} | "$PROGRAM" --seed 1 > out
+test "$(grep -c '^You posted [CD]2 at 29$' out)" = 40000
+test "$(grep -c '^You posted D2 at 61$' out)" = 20000
+test "$(grep -c ' can afford C2\.$' out)" = 3
+
 code=0
 "$PROGRAM" --seed turtle 2> err || code=$?
 test "$code" = 2
