@@ -1,8 +1,8 @@
 // Everything that all the players can see, and the rules for changing it. Nothing here is secret
 // or random.
 import ./rulebook {
-  after_dry_tide, income_due, is_allowed, is_outcome, is_said_doomed, is_said_safe, is_tax_on,
-  land_value, only_changes_lot, rent_due, robs_nobody,
+  after_dry_tide, income_above, income_after_dive, income_due, is_allowed, is_outcome,
+  is_said_doomed, is_said_safe, is_tax_on, land_value, only_changes_lot, rent_due, robs_nobody,
 }
 import ./shell { Height, Heights, Plate, plate_count }
 
@@ -312,8 +312,11 @@ pub fn Market.least_flood_level(self) -> Int { flood_level(@signal, false) }
 
 // The rent that's left to a player after the shallowest dive that the signal allows.
 pub fn Market.best_income(self, player: Player) -> Int {
+  claim result == income_above(@lots, @heights, @least_flood_level(), player)
+
   var lots = @lots
   _ = wash(edit lots, @heights, @least_flood_level())
+  proof income_after_dive(@lots, lots, @heights, @least_flood_level(), player)
   Market { heights: @heights, lots }.income(player)
 }
 

@@ -153,3 +153,99 @@ pub spec fn is_closing(market: Market) -> Bool {
 pub spec fn is_needlessly_high(market: Market, price: Int) -> Bool {
   price > 0 and not is_in_reach_of_later_mover(market, price - 1)
 }
+
+// The rent that a player has left once the sea has covered everything up to this height.
+pub spec fn income_above(lots: Lots, heights: Heights, level: Int, player: Player) -> Int {
+  shell.plates.sum(plate => rent_above(lots, heights, level, player, plate))
+}
+
+spec fn rent_above(lots: Lots, heights: Heights, level: Int, player: Player, plate: Plate) -> Int {
+  lot = lots[plate] else return 0
+  if lot.owner != player or heights[plate] <= level { return 0 }
+  adjoining =
+    shell.neighbors[plate].count(other => lots[other]?.owner == player and heights[other] > level)
+  bare_rent = [8, 6, 4, 3][heights[plate] - 1] + adjoining
+  match lot.building {
+    :bare => bare_rent
+    :hut => 2 * bare_rent
+    :inn => 3 * bare_rent
+  }
+}
+
+// That's the rent that's due on what such a dive leaves.
+pub proof fn income_after_dive(
+  before: Lots,
+  after: Lots,
+  heights: Heights,
+  level: Int,
+  player: Player,
+) {
+  require every plate: Plate {
+    if before[plate]?.owner == player and heights[plate] > level {
+      after[plate] == before[plate]
+    } else {
+      after[plate]?.owner != player
+    }
+  }
+
+  claim income_due(after, heights, player) == income_above(before, heights, level, player)
+
+  prove every plate: Plate {
+    rent_above(before, heights, level, player, plate)
+      == if after[plate]?.owner == player { rent_due(after, heights, plate) } else { 0 }
+  } by {
+    count_same(
+      shell.neighbors[plate],
+      other => after[other]?.owner == player,
+      other => before[other]?.owner == player and heights[other] > level,
+    )
+  }
+
+  filter_sum(
+    shell.plates,
+    plate => after[plate]?.owner == player,
+    plate => rent_due(after, heights, plate),
+  )
+  sum_same(
+    shell.plates,
+    plate => rent_above(before, heights, level, player, plate),
+    plate => if after[plate]?.owner == player { rent_due(after, heights, plate) } else { 0 },
+  )
+}
+
+pub proof fn less_is_left_by_a_deeper_dive(lots: Lots, heights: Heights, shallow: Int, deep: Int) {
+  require shallow <= deep
+
+  claim every player: Player {
+    income_above(lots, heights, deep, player) <= income_above(lots, heights, shallow, player)
+  }
+}
+
+// A player's coins once this tide has ended with the sea at this height, if nobody acts first.
+pub spec fn coins_after_tide(market: Market, level: Int, player: Player) -> Int {
+  market.coins(player)
+    - market.tax(player)
+    + income_above(market.lots, market.heights, level, player)
+}
+
+// Whoever goes first in one tide goes last in the next.
+pub spec fn turn_of(player: Player, tide: Int) -> Int {
+  4 * (tide - 1) + (Int(player) - (tide - 1)).floor_mod(4)
+}
+
+// The most that an idle rival has on a turn before `end` when the lot is above water, or else -1.
+pub spec fn most_in_hand(market: Market, plate: Plate, level: Int, end: Int) -> Int {
+  moss = most_in_hand_of(market, :moss, plate, level, end)
+  vera = most_in_hand_of(market, :vera, plate, level, end)
+  gull = most_in_hand_of(market, :gull, plate, level, end)
+  max(moss, max(vera, gull))
+}
+
+spec fn most_in_hand_of(market: Market, rival: Player, plate: Plate, level: Int, end: Int) -> Int {
+  moves_now = market.turn < turn_of(rival, market.tide()) < end
+  moves_next =
+    turn_of(rival, market.tide() + 1) < min(end, 12 * 4) and market.heights[plate] > level
+  now = if moves_now { market.coins(rival) } else { -1 }
+  next = if moves_next { coins_after_tide(market, level, rival) } else { -1 }
+  max(-1, max(now, next))
+}

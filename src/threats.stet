@@ -1,5 +1,6 @@
 // Who moves before the player does again, and what they could pay, from the public market alone.
 import ./market { Market, Player, mover_at, player_count, tide_count }
+import ./rulebook { most_in_hand, turn_of }
 import ./shell { Plate }
 
 pub const rivals = [Player.moss, :vera, :gull]
@@ -10,8 +11,24 @@ pub data Lineup { this_tide: List<Player> = [], next_tide: List<Player> = [] }
 pub fn lineup(market: Market) -> Lineup {
   require not market.is_over(), market.mover() == :you
 
+  spec tide = market.tide()
+  spec end = min(turn_of(:you, tide + 1), 12 * 4)
+  claim every player: Player {
+    result.this_tide.has(player) == (market.turn < turn_of(player, tide))
+  }
+
+  claim every player: Player {
+    result.next_tide.has(player) == (turn_of(player, tide + 1) < end)
+  }
+
   var ahead = Lineup {}
   for turn in market.turn + 1..tide_count * player_count {
+    invariant turn <= end
+    invariant every player: Player {
+      ahead.this_tide.has(player) == (market.turn < turn_of(player, tide) < turn)
+        and ahead.next_tide.has(player) == (turn_of(player, tide + 1) < turn)
+    }
+
     mover = mover_at(turn)
     if mover == :you { break }
     if turn < market.tide() * player_count {
@@ -47,6 +64,9 @@ fn reach_for_lot(market: Market, rival: Player, plate: Plate) -> Int? {
 
 // The lowest price for this lot that's beyond every rival's reach.
 pub fn guard_price(market: Market, plate: Plate) -> Int {
+  claim result
+    == 1 + most_in_hand(market, plate, market.least_flood_level(), turn_of(:you, market.tide() + 1))
+
   var price = 0
   for rival in rivals {
     if reach_for_lot(market, rival, plate) is some(coins) { price = max(price, coins + 1) }
