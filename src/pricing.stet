@@ -1,5 +1,6 @@
 // Turns the price that the player asked for into a number, from the public market alone.
 import ./market { Action, Market, Price, Verb }
+import ./rulebook { is_allowed, own_price_is_ignored }
 import ./shell { Plate }
 import ./threats { guard_price }
 import ./valuation { Outlook }
@@ -31,4 +32,32 @@ fn share_price(market: Market, plate: Plate, percent: Percent) -> Price {
   lot = market.lots[plate] else panic("a held plate has a lot")
   worth = Outlook {}.worth(market, :you, plate, lot.building)
   Price(min(worth * percent / 100, guard_price(market, plate)))
+}
+
+// Takes the action for real, with the price that was worked out beforehand. Nothing calls this.
+pub fn price_stands_as_asked(
+  edit market: Market,
+  verb: Verb,
+  plate: Plate,
+  asking: Asking,
+) -> Bool {
+  require not market.is_over(), market.mover() == :you
+
+  // It's refused exactly when it would be with any number.
+  claim every price: Price {
+    succeeds == is_allowed(old market, Action { verb, plate, price })
+  }
+
+  // `guard` posts the guard price that the lot then has, and a percentage never posts more.
+  claim if succeeds { result }
+
+  imagined = after_deal(market, verb, plate)
+  action = action_for(market, verb, plate, asking)
+  market.act(action)
+  proof own_price_is_ignored(imagined, market, market.least_flood_level())
+  match asking {
+    :exactly(number) => action.price == number
+    :guard => action.price == guard_price(market, plate)
+    :share(_) => action.price <= guard_price(market, plate)
+  }
 }

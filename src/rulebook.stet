@@ -249,3 +249,41 @@ spec fn most_in_hand_of(market: Market, rival: Player, plate: Plate, level: Int,
   next = if moves_next { coins_after_tide(market, level, rival) } else { -1 }
   max(-1, max(now, next))
 }
+
+// What a tide leaves a rival doesn't depend on the player's lots.
+pub proof fn own_price_is_ignored(a: Market, b: Market, level: Int) {
+  require a.purses == b.purses, a.heights == b.heights
+  require every plate: Plate {
+    a.lots[plate] == b.lots[plate] or (a.owns(:you, plate) and b.owns(:you, plate))
+  }
+
+  claim every rival: Player {
+    rival == :you or coins_after_tide(a, level, rival) == coins_after_tide(b, level, rival)
+  }
+
+  prove every rival: Player {
+    rival == :you
+      or (a.tax(rival) == b.tax(rival)
+        and income_above(a.lots, a.heights, level, rival)
+          == income_above(b.lots, a.heights, level, rival))
+  } by {
+    if rival != :you {
+      prove every plate: Plate {
+        rent_above(a.lots, a.heights, level, rival, plate)
+          == rent_above(b.lots, a.heights, level, rival, plate)
+      } by {
+        count_same(
+          shell.neighbors[plate],
+          other => a.lots[other]?.owner == rival and a.heights[other] > level,
+          other => b.lots[other]?.owner == rival and a.heights[other] > level,
+        )
+      }
+
+      sum_same(
+        shell.plates,
+        plate => rent_above(a.lots, a.heights, level, rival, plate),
+        plate => rent_above(b.lots, a.heights, level, rival, plate),
+      )
+    }
+  }
+}

@@ -44,6 +44,9 @@ pub fn Session.respond(edit self, line: Str) -> Text {
   claim if commands.parse(line) fails _ { self == old self }
   claim if commands.parse(line) returns :nothing | :show(_) { self == old self }
 
+  // A look at the game is made from the public market alone.
+  claim if commands.parse(line) returns :show(view) { result == show(@game.market, view) }
+
   command = commands.parse(line) catch mistake { return mistake.message }
   match command {
     :act(orders) => @act(orders)
