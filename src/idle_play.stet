@@ -18,7 +18,6 @@ pub fn guard_price_is_just_enough(start: Market, plate: Plate, whim: Whim) -> Bo
   spec level = flood_level(start.signal, whim.goes_deeper)
   var market = copy start, most = -1
   loop {
-    invariant not market.is_over() and market.heights == start.heights
     invariant start.turn <= market.turn < turn_of(:you, start.tide() + 1)
     invariant most == most_in_hand(start, plate, level, market.turn + 1)
     invariant if market.tide() == start.tide() {

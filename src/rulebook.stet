@@ -190,17 +190,6 @@ pub proof fn income_after_dive(
 
   claim income_due(after, heights, player) == income_above(before, heights, level, player)
 
-  prove every plate: Plate {
-    rent_above(before, heights, level, player, plate)
-      == if after[plate]?.owner == player { rent_due(after, heights, plate) } else { 0 }
-  } by {
-    count_same(
-      shell.neighbors[plate],
-      other => after[other]?.owner == player,
-      other => before[other]?.owner == player and heights[other] > level,
-    )
-  }
-
   filter_sum(
     shell.plates,
     plate => after[plate]?.owner == player,
@@ -278,12 +267,6 @@ pub proof fn own_price_is_ignored(a: Market, b: Market, level: Int) {
           other => b.lots[other]?.owner == rival and a.heights[other] > level,
         )
       }
-
-      sum_same(
-        shell.plates,
-        plate => rent_above(a.lots, a.heights, level, rival, plate),
-        plate => rent_above(b.lots, a.heights, level, rival, plate),
-      )
     }
   }
 }
