@@ -41,7 +41,7 @@ The figure is worked out just after that lot's own deal, and lots on a line go f
 
 ## What's proved
 
-`stet prove --list-claims` lists the claims. They take the rules from src/rulebook.stet, which is written apart from the code, and the course of play from src/fair_play.stet.
+`stet prove --list-claims` lists the claims. They take the rules from src/rulebook.stet, which is written apart from the code, and the course of play from src/fair_play.stet and src/idle_play.stet.
 
 **Actions,** yours and your rivals' alike
 - A purchase succeeds exactly when the lot is dry, isn't the buyer's, and they have its posted price. They pay just that, its owner gets all of it, and the sale is recorded. Nothing else changes the record.
@@ -58,10 +58,15 @@ The figure is worked out just after that lot's own deal, and lots on a line go f
 **The last tide**
 - Moss and Vera each end their turn with no price higher than it takes to keep off everyone who is still to move. That covers the lots that they've just bought or built on, so all of Vera's are at 0.
 
+**Guard prices**
+- If you end your turn and no rival acts, none of them has a lot's guard price on any turn before your next while the lot is still yours, however deep the dive. If any dive is the shallowest that was signaled, one of them has each lower price.
+- `guard` posts the guard price that the lot has just after its deal, and a percentage never posts more than that. Either is refused exactly when a number would be.
+
 **The turtle's secret**
 - The market, which is all that the rivals see, is set up from the shell alone.
 - In two games that differ only in their turtles, the rivals make the same moves until the tide ends. If both turtles then make the same secret choice of depth and give the same signal, the games stay the same up to your next turn.
 - The signal that's passed on to be announced is the one that the rivals act on. It stands for a whole tide, in which each rival plays out their plan and you have a turn.
+- A look at the game, including `threats` and `lots`, is made from the market alone. So are guard prices and percentages, whose code is given nothing else.
 - You only act on your own turn, and only `end` passes it on. A line that can't be parsed changes nothing, and nor does a blank one or a look at the game.
 
 The proofs begin with a parsed command, and stop at the events that are to be put into words. They don't show that the program never panics.
@@ -70,6 +75,8 @@ The proofs begin with a parsed command, and stop at the events that are to be pu
 
 - Parsing a line, and passing its actions to the rules.
 - All that's printed, including the words of a signal. In whole games, the announcement, the status line, the map and the table of lots are checked against the dive that follows, the tables against the market, and the last sales record against the sales that were announced. No line is wider than 80 columns.
+- The `Next:` line, and the reaches and lots that `threats` lists. In wild positions, the reaches and lots are compared with what idle rivals really have and can buy.
+- The exact figure for a percentage, and that `guard`, a percentage and `all` give the same replies and the same game as typing those lots and numbers.
 - Which plates adjoin, the order of turns, which plates surface and the harbor's opening price.
 - How often the turtle dives and how deep, and that each tide gets the move that was drawn for it. Also that the shell is no clue to when dives come, that neither it, the signal nor the last dive says whether one will go deeper, and that the seed isn't printed early.
 - That each seed draws its own turtle: 6,000 seeds give more than 1,000 different lists of dives.

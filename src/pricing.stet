@@ -12,6 +12,8 @@ pub type Asking = exactly(Price) | guard | share(Percent)
 
 // The action as it would be typed with a number. This may fail with that action's refusal.
 pub fn action_for(market: Market, verb: Verb, plate: Plate, asking: Asking) -> Action {
+  claim if succeeds { result.verb == verb and result.plate == plate }
+
   price = match asking {
     :exactly(number) => number
     :guard => Price(guard_price(after_deal(market, verb, plate), plate))
