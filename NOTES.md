@@ -1,12 +1,15 @@
 # Notes
 
+## Open question
+- Should `undo` reach back past `end`? The ticket doesn't say. It doesn't for now, since I could then see a dive or a rival's purchase, go back and price against it, which would break rules 3 and 4 and let me refuse a sale.
+
 ## Rules that must always hold
 1. On my turn I can buy any lot that isn't mine, if I have the coins. I pay exactly its posted price, and its owner gets all of that.
 2. A lot has at most one owner, and nobody else can price it or build on it.
 3. I'm taxed on the prices that I had posted before the turtle moved, whatever the move does to my lots.
 4. No rival knows of a dive before it's signaled to everyone, and everyone gets a turn between the signal and the dive. I'm shown the same signal that the rivals act on.
-5. I only lose a lot by being paid my price, or to a signaled dive that reaches it.
-6. The sales record has every sale, at the price that was paid. I'm shown all of it when the last tide ends.
+5. I only lose a lot by being paid my price, or to a signaled dive that reaches it, unless I take back buying it.
+6. The sales record has every sale, at the price that was paid. A purchase that's taken back was never a sale. I'm shown the whole record when the last tide ends.
 7. On my turn I can build on any lot of mine that has no inn, if I have the coins.
 8. As a tide ends, my purse changes by just my tax and the rent that src/rules.txt gives.
 9. Rivals are taxed and bought out by the same rules as I am.
@@ -15,6 +18,7 @@
 12. If I end my turn with a lot at its guard price, no rival can pay that before my next turn, unless some rival first buys, builds or changes a price. No lower price assures that.
 13. The `Next:` line, `threats`, guard prices and percentages tell me no more about the turtle than its signal does.
 14. `guard`, a percentage and `all` do exactly what typing those lots and numbers would.
+15. After `undo`, the game goes on exactly as if I had never typed the line that it took back.
 
 ## Other rules
 - The game's numbers (rents, appraisals, odds and turn order) are in src/rules.txt, which `rules` prints.
@@ -27,6 +31,8 @@
 - `threats` lists a lot under a rival by the reach that counts for that lot, so a lot that's sure to be washed may be left out though the table's reach meets its price. Each lot is judged alone, and the rival may not have enough for all that are listed.
 - The rent in `threats` is what the shallowest signaled dive would leave, even for a rival who has no turn in the next tide.
 - A turn has any number of actions. A mistyped line does nothing. If one lot on a line is refused, the others still go ahead.
+- `undo` takes back the whole of my latest line of this turn that went ahead and isn't yet taken back. A line went ahead if any part of it did, even a `post` of the same price. `end` is final, and so is all that came before it.
+- `undo` replies with a line for each action that it took back, latest first, as in `You took back building on D2.`, or else with `There's nothing to undo.` The status line follows. It takes no other word.
 - No printed line is wider than 80 columns. A long list of lots goes on in the next line.
 - Equal fortunes share the win.
 - The end of the input is the same as `quit`. The seed is only printed afterward, since it gives away the dives.
