@@ -15,6 +15,7 @@ A property game for the terminal. As a giant turtle surfaces, the plates of its 
 | `post D2 40` | change your price |
 | `buy D2 guard`, `build D2 70%`, `post all 70% D2 guard` | have the price worked out for you, as below |
 | `threats` | see who moves before your next turn, and which of your lots they can afford |
+| `undo` | take back your latest line of `buy`, `build` or `post` in this turn |
 | `end` | end your turn |
 | `map`, `lots`, `sales`, `fortunes` | see the shell, what each lot is worth to you, the sales record or who is ahead |
 | `rules`, `help`, `quit` | read the rules, list the commands or leave |
@@ -24,6 +25,14 @@ Watch your rivals' coins. A low price is safe for as long as nobody can pay it. 
 "Worth to you" is an estimate. For the tides that have no signal yet it uses flat flood odds, so it ignores that the turtle never dives twice running.
 
 After the last tide you get the whole sales record, the map and the final fortunes.
+
+### Taking back a slip
+
+`undo` takes back your latest line that went ahead, all of it at once, and costs nothing. Type it again for the line before. The game goes on as if you had never typed them, so you can try a deal just to see your guard prices. A purchase that's taken back was never a sale, and leaves the record.
+
+A line went ahead if any part of it did, even a `post` of the same price. A look at the game is passed over, and so is a line that's blank, mistyped or wholly refused.
+
+**`end` is final.** It shows you what the rivals and the turtle do, so `undo` only goes back to the start of your turn.
 
 ### Pricing against your rivals
 

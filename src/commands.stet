@@ -4,7 +4,7 @@ import ./pricing { Asking, Percent }
 import ./shell { Plate }
 
 pub type View = map | lots | threats | sales | fortunes | rules | help
-pub type Command = act(List<Order>) | show(View) | end_turn | quit | nothing
+pub type Command = act(List<Order>) | undo | show(View) | end_turn | quit | nothing
 
 // An action as it was typed, before its lots and prices are worked out.
 pub data Order { verb: Verb, target: Target, asking: Asking }
@@ -24,6 +24,7 @@ pub fn parse(line: Str) -> Command {
   if Verb.from_name(first) is some(verb) { return :act(parse_orders(verb, words[1..])) }
 
   match words {
+    ["undo"] => :undo
     ["end"] => :end_turn
     ["quit"] => :quit
     [name] => :show(View.from_name(name) else fail Mistake.unknown_command)

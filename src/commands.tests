@@ -44,6 +44,11 @@ test "only post takes all" {
   expect parse("post all 101%") fails :bad_price
 }
 
+test "undo takes no other word" {
+  expect parse(each("undo", " UNDO ")) == :undo
+  expect parse("undo {each("2", "all", "D2", "undo")}") fails :unknown_command
+}
+
 test "other mistakes" {
   expect parse(each("buy", "build D2", "post D2 5 D1")) fails :missing_price
   expect parse("buy Z9 5") fails :unknown_lot

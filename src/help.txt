@@ -1,6 +1,7 @@
 buy D2 30     Pay D2's posted price, and post it at 30
 build D2 50   Build a hut (20), or make a hut an inn (30), and post it at 50
 post D2 40    Change your price. These three take several lots: post D2 40 C3 25
+undo          Take back your latest line of buy, build or post in this turn
 end           End your turn
 map           Show the shell
 lots          List the lots, with a guess at what each is worth to you

@@ -56,6 +56,16 @@ fn describe_action(player: Player, action: Action, lot: Lot) -> Text {
   }
 }
 
+pub fn describe_undoing(action: Action) -> Text {
+  doing = match action.verb {
+    :buy => "buying"
+    :build => "building on"
+    :post => "posting"
+  }
+
+  "You took back {doing} {name_of(action.plate)}."
+}
+
 fn seller_name(seller: Player?) -> Str {
   match seller {
     none => "the harbor"

@@ -1,7 +1,7 @@
 // The conversation with the player: a line comes in, and some lines go out.
 import ./commands { Order, View }
 import ./game { Game }
-import ./market { Market, Verb }
+import ./market { Action, Market, Verb }
 import ./narration { narrate }
 import ./pricing { Asking }
 import ./reports
@@ -11,7 +11,10 @@ import ./shell_map
 const help: [u8] = embed "help.txt"
 const rules: [u8] = embed "rules.txt"
 
-pub type Session { game: Game, has_quit: Bool = false }
+// A line that went ahead: the game as it was, and those of the line's actions that weren't refused.
+type PlayedLine { before: Game, actions: List<Action> }
+
+pub type Session { game: Game, undoable: List<PlayedLine> = [], has_quit: Bool = false }
 
 pub fn Session.new(seed: Int) -> Session { Session { game: Game(seed) } }
 
@@ -50,6 +53,7 @@ pub fn Session.respond(edit self, line: Str) -> Text {
   command = commands.parse(line) catch mistake { return mistake.message }
   match command {
     :act(orders) => @act(orders)
+    :undo => @undo()
     :show(view) => show(@game.market, view)
     :end_turn => @end_turn()
     :quit => @quit()
@@ -58,7 +62,7 @@ pub fn Session.respond(edit self, line: Str) -> Text {
 }
 
 fn Session.act(edit self, orders: [Order]) -> Text {
-  var reply = ""
+  var reply = "", played = PlayedLine { before: @game, actions: [] }
   for order in orders {
     plates: List<Plate> = match order.target {
       :lot(plate) => [plate]
@@ -67,20 +71,42 @@ fn Session.act(edit self, orders: [Order]) -> Text {
 
     if plates.is_empty() { reply.add("You have no land.\n") }
     for plate in plates {
-      reply.add("{@act_on_lot(order.verb, plate, order.asking)}\n")
+      reply.add("{@act_on_lot(order.verb, plate, order.asking, edit played.actions)}\n")
     }
   }
 
+  if not played.actions.is_empty() { @undoable.push(played) }
   reply + status(@game.market)
 }
 
-fn Session.act_on_lot(edit self, verb: Verb, plate: Plate, asking: Asking) -> Text {
-  narrate([@game.act(pricing.action_for(@game.market, verb, plate, asking))]) catch refusal {
+// Adds the action to `done` if it goes ahead.
+fn Session.act_on_lot(
+  edit self,
+  verb: Verb,
+  plate: Plate,
+  asking: Asking,
+  edit done: List<Action>,
+) -> Text {
+  {
+    action = pricing.action_for(@game.market, verb, plate, asking)
+    event = @game.act(action)
+    done.push(action)
+    narrate([event])
+  } catch refusal {
     narration.explain(refusal, plate, @game.market.coins(:you))
   }
 }
 
+fn Session.undo(edit self) -> Text {
+  latest = @undoable.pop() else return "There's nothing to undo.\n{status(@game.market)}"
+  @game = latest.before
+  lines = latest.actions.reversed().map(action => narration.describe_undoing(action))
+  "{lines.join("\n")}\n{status(@game.market)}"
+}
+
 fn Session.end_turn(edit self) -> Text {
+  // Going back from here would let the player act on what the rivals and the turtle did next.
+  @undoable.clear()
   news = narrate(@game.end_turn())
   market = @game.market
   "{news}\n{if market.is_over() { final_screen(market) } else { turn_screen(market) }}"

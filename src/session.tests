@@ -183,7 +183,8 @@ test "each turn's screen says all that comes before the next, just above the coi
 }
 
 test "help has a line for each other command" {
-  names = Verb.all.map(verb => verb.name) + View.all.map(view => view.name) + ["end", "quit"]
+  names =
+    Verb.all.map(verb => verb.name) + View.all.map(view => view.name) + ["undo", "end", "quit"]
   var session = Session(1)
   reply = session.respond("help")
   (list, _) = reply.cut_text("\n\n")
@@ -330,24 +331,39 @@ test "a guard price is no promise, since one rival can pay another" {
   expect news.contains("** Vera bought C3 from you for 36,")
 }
 
-// Types the order with a number, which a player finds by making the deal and then reading `lots`.
-fn Session.type_by_hand(edit self, verb: Verb, name: Str, asking: Asking) -> Text {
+// The number for an order, which a player finds by making the deal and then reading `lots`.
+fn Session.number_for(self, verb: Verb, name: Str, asking: Asking) -> Int {
   var trial = copy self
   _ = trial.respond("{verb.name} {name} 77")
   lots = rows(trial.respond("lots"))
 
   // If the lot isn't theirs by then, the deal is refused at any price.
-  row = lots.first_where(row => row[0] == name and row[2] == "You")
-    else return @outcome_of("{verb.name} {name} 77")
+  row = lots.first_where(row => row[0] == name and row[2] == "You") else return 77
   guard = row[7].to_int() else panic("a guard price is a number")
   worth = row[8].to_int() else panic("a worth is a number")
-  number = match asking {
+  match asking {
     :exactly(price) => Int(price)
     :guard => guard
     :share(percent) => min(worth * percent / 100, guard)
   }
+}
 
-  @outcome_of("{verb.name} {name} {number}")
+// Types `line`, and checks it against typing these lots with numbers, both on a line each and all
+// on one. Only the second leaves the same lines to undo.
+fn Session.expect_same_by_hand(edit self, line: Str, verb: Verb, lots: [(Text, Asking)]) {
+  var apart = copy self, together = copy self
+  var numbered = "{verb.name}", outcomes = List<Text>()
+  for (name, asking) in lots {
+    number = apart.number_for(verb, name, asking)
+    outcomes.push(apart.outcome_of("{verb.name} {name} {number}"))
+    numbered.add(" {name} {number}")
+  }
+
+  _ = together.respond(numbered)
+  expect @outcome_of(line)
+    == if lots.is_empty() { "You have no land." } else { outcomes.join("\n") }
+  expect @game == apart.game
+  expect self == together
 }
 
 table word_for(asking: Asking) -> Text {
@@ -362,24 +378,23 @@ test "guard and a percentage do just what typing their numbers would" (
   askings: [Asking; 5],
   stray: Plate,
 ) {
-  var session = Session(seed), by_hand = Session(seed), count = 0
+  var session = Session(seed), count = 0
   while not session.is_over() {
     plan = careful.plan(session.game.market)
     for verb in Verb.all {
-      var line = "{verb.name}", expected = List<Text>()
+      var line = "{verb.name}", lots = List<(Text, Asking)>()
       for plate in plan.filter(action => action.verb == verb).map(action => action.plate)
           + [stray] {
         asking = askings[count % askings.size]
         count += 1
         line.add(" {name_of(plate)} {word_for(asking)}")
-        expected.push(by_hand.type_by_hand(verb, name_of(plate), asking))
+        lots.push((name_of(plate), asking))
       }
 
-      expect session.outcome_of(line) == expected.join("\n")
-      expect session == by_hand
+      session.expect_same_by_hand(line, verb, lots)
     }
 
-    expect session.respond("end") == by_hand.respond("end")
+    _ = session.respond("end")
   }
 }
 
@@ -387,12 +402,89 @@ test "all does just what naming each lot in the table would" (seed: u32, askings
   var session = Session(seed)
   for asking in askings {
     for action in careful.plan(session.game.market) { _ = session.respond(typed(action)) }
-    var by_hand = copy session
-    lots = rows(by_hand.respond("lots")).filter(row => row[2] == "You")
-    named = lots.map(row => by_hand.type_by_hand(:post, row[0], asking))
-    expected = if lots.is_empty() { "You have no land." } else { named.join("\n") }
-    expect session.outcome_of("post all {word_for(asking)}") == expected
-    expect session == by_hand
+    lots = rows(session.respond("lots")).filter(row => row[2] == "You")
+    named = lots.map(row => (row[0], asking))
+    session.expect_same_by_hand("post all {word_for(asking)}", :post, named)
     _ = session.respond("end")
   }
+}
+
+const opening_status = "Tide 1: coins 60, rent 0, tax 0. Your move?"
+
+// A lot's owner, building and price, as `lots` shows them.
+fn Session.deed_of(edit self, name: Str) -> Text {
+  lots = rows(@respond("lots"))
+  row = lots.first_where(row => row[0] == name) else panic("the lot is listed")
+  "{row[2]} {row[3]} {row[6]}"
+}
+
+test "a purchase that's taken back was never a sale" {
+  var session = Session(1)
+  expect session.respond("undo") == "There's nothing to undo.\n{opening_status}"
+  _ = session.respond("buy C1 40")
+  expect session.respond("undo") == "You took back buying C1.\n{opening_status}"
+  expect session.deed_of("C1") == "harbor - 24"
+  expect session.respond("sales") == "Nothing has been sold yet."
+}
+
+test "each undo takes back the line before" {
+  var session = Session(1)
+  for line in ["buy D2 40", "build D2 70%", "post D2 9"] { _ = session.respond(line) }
+  expect session.outcome_of("undo") == "You took back posting D2."
+  expect (session.deed_of("D2"), session.game.market.coins(:you)) == ("You hut 35", 16)
+  expect session.outcome_of("undo") == "You took back building on D2."
+  expect (session.deed_of("D2"), session.game.market.coins(:you)) == ("You - 40", 36)
+  expect session.outcome_of("undo") == "You took back buying D2."
+  expect session.outcome_of("undo") == "There's nothing to undo."
+}
+
+test "undo takes back a whole line, latest first, and says nothing of what was refused" {
+  var session = Session(1)
+  for line in ["buy D2 40 C2 30 C3 30", "post all 70% D2 5"] { _ = session.respond(line) }
+  expect session.respond("undo") == """
+    You took back posting D2.
+    You took back posting D2.
+    You took back posting C2.
+    Tide 1: coins 12, rent 8, tax 7. Your move?
+    """
+  expect (session.deed_of("C2"), session.deed_of("D2")) == ("You - 30", "You - 40")
+  expect session.outcome_of("undo") == "You took back buying C2.\nYou took back buying D2."
+}
+
+test "undo passes over the lines that didn't go ahead, but not a post of the same price" {
+  var session = Session(1)
+  for line in ["buy D2 40", "post D2 40", "lots", "", "post D2 101%", "buy A1 5"] {
+    _ = session.respond(line)
+  }
+
+  expect session.respond("undo 2") == "That isn't a command. Type help for the list."
+  expect session.outcome_of("undo") == "You took back posting D2."
+  expect session.deed_of("D2") == "You - 40"
+  expect session.outcome_of("UNDO") == "You took back buying D2."
+}
+
+test "a rival returns the coins, and has the lot again at the old price" {
+  var session = Session(1)
+  for line in ["buy D2 40", "end", "buy C1 guard"] { _ = session.respond(line) }
+  expect session.respond("undo")
+    == "You took back buying C1.\nTide 2: coins 35, rent 3, tax 4. Your move?"
+  expect (session.deed_of("C1"), session.game.market.coins(:vera)) == ("Vera - 27", 15)
+  expect session.prices_of("D2") == "40, guard 21"
+  expect rows(session.respond("sales")).size == 7
+}
+
+test "a purchase that's taken back in the last tide leaves no mark on the ending" {
+  var session = after_ends(365, 11), idle = after_ends(365, 11)
+  _ = session.respond("buy C1 0")
+  expect session.outcome_of("undo") == "You took back buying C1."
+  expect session.respond("end") == idle.respond("end")
+}
+
+test "undo takes back neither an end nor a line from before it" {
+  var session = after_ends(1, each(0..11))
+  expect session.outcome_of("buy D2 1").starts_with("You bought D2")
+  _ = session.respond("end")
+  before = copy session
+  expect session.outcome_of("undo") == "There's nothing to undo."
+  expect session == before
 }
