@@ -488,3 +488,76 @@ test "undo takes back neither an end nor a line from before it" {
   expect session.outcome_of("undo") == "There's nothing to undo."
   expect session == before
 }
+
+// A kind of line to type. A careful one has the careful player's next action.
+type Keying =
+  | undo
+  | careful
+  | orders(Verb, [(Plate, Asking); 3])
+  | post_all(Asking)
+  | look(View)
+  | blank
+  | typo
+
+fn line_for(keying: Keying, market: Market) -> Text {
+  match keying {
+    :undo => "undo"
+    :careful => careful.plan(market).first().map(action => typed(action)) else ""
+    :orders(verb, lots) => {
+      pairs = lots.map(((plate, asking)) => "{name_of(plate)} {word_for(asking)}")
+      "{verb.name} {pairs.join(" ")}"
+    }
+    :post_all(asking) => "post all {word_for(asking)}"
+    :look(view) => view.name
+    :blank => ""
+    :typo => "post all 5 Z9 5"
+  }
+}
+
+// What `undo` should say of the actions that a reply announced.
+fn retractions(reply: Str) -> List<Text> {
+  reply.lines().reversed().filter_map(line => match line.words().list() {
+    ["You", "bought", lot, ..] => some("You took back buying {lot}.")
+    ["You", "built", _, _, "on", lot, ..] => some("You took back building on {lot}.")
+    ["You", "posted", lot, ..] => some("You took back posting {lot}.")
+    else => none
+  })
+}
+
+fn after_lines(seed: Int, lines: [Text]) -> Session {
+  var session = Session(seed)
+  for line in lines { _ = session.respond(line) }
+  session
+}
+
+// The model strikes the line from all that was typed, and plays the rest again from the start.
+test "after undo, the game is as if the line had never been typed" (
+  seed: u32,
+  turns: [[Keying; 8]; 12],
+) {
+  var session = Session(seed), kept = List<Text>()
+  for keyings in turns {
+    var went_ahead = List<(Int, Text)>()
+    for keying in keyings {
+      line = line_for(keying, session.game.market)
+      reply = session.outcome_of(line)
+      if keying != :undo {
+        expected = retractions(reply)
+        if not expected.is_empty() { went_ahead.push((kept.size, expected.join("\n"))) }
+        kept.push(line)
+      } else {
+        if went_ahead.pop() is some((at, expected)) {
+          expect reply == expected
+          _ = kept.remove(at)
+        } else {
+          expect reply == "There's nothing to undo."
+        }
+
+        expect session == after_lines(seed, kept)
+      }
+    }
+
+    _ = session.respond("end")
+    kept.push("end")
+  }
+}

@@ -42,6 +42,19 @@ test "$(grep -c '^You posted [CD]2 at 29$' out)" = 40000
 test "$(grep -c '^You posted D2 at 61$' out)" = 20000
 test "$(grep -c ' can afford C2\.$' out)" = 3
 
+# A very long last turn is taken back line by line, and leaves no mark on the ending.
+{
+  yes end | head -n 11
+  echo 'buy C1 0'
+  yes 'post C1 9' | head -n 100000
+  yes undo | head -n 100002
+  echo end
+} | "$PROGRAM" --seed 365 > out
+test "$(grep -c '^You took back posting C1\.$' out)" = 100000
+sed "1,/^There's nothing to undo/d" out > undone
+yes end | head -n 12 | "$PROGRAM" --seed 365 | sed -n '/^Tide 12: /,$p' > idle
+cmp undone idle
+
 code=0
 "$PROGRAM" --seed turtle 2> err || code=$?
 test "$code" = 2
