@@ -53,7 +53,7 @@ The figure is worked out just after that lot's own deal, and lots on a line go f
 `stet prove --list-claims` lists the claims. They take the rules from src/rulebook.stet, which is written apart from the code, and the course of play from src/fair_play.stet and src/idle_play.stet.
 
 **Actions,** yours and your rivals' alike
-- A purchase succeeds exactly when the lot is dry, isn't the buyer's, and they have its posted price. They pay just that, its owner gets all of it, and the sale is recorded. Nothing else changes the record.
+- A purchase succeeds exactly when the lot is dry, isn't the buyer's, and they have its posted price. They pay just that, its owner gets all of it, and the sale is recorded. Nothing else but `undo` changes the record.
 - A build succeeds exactly when the lot is the builder's, has no inn, and they have the 20 or 30 that it costs. An owner can always post a price, and nobody else can.
 - A refused action changes nothing. A lot has at most one owner by its type.
 
@@ -62,7 +62,7 @@ The figure is worked out just after that lot's own deal, and lots on a line go f
 - A fortune is coins plus 2 to 5 tides of each lot's rent, by its height. The greatest wins, and equal ones share the win.
 - A dive washes every lot that its signal said it would, and none that it said was safe. The end of a tide gives nobody a lot.
 - A lot that the sea doesn't reach stays as it was, except that the harbor takes a quarter off its own.
-- You only lose a lot by being paid your price, or as a tide ends whose signal put it at risk.
+- You only lose a lot by being paid your price, or as a tide ends whose signal put it at risk, unless you take back buying it.
 
 **The last tide**
 - Moss and Vera each end their turn with no price higher than it takes to keep off everyone who is still to move. That covers the lots that they've just bought or built on, so all of Vera's are at 0.
@@ -70,6 +70,11 @@ The figure is worked out just after that lot's own deal, and lots on a line go f
 **Guard prices**
 - If you end your turn and no rival acts, none of them has a lot's guard price on any turn before your next while the lot is still yours, however deep the dive. If any dive is the shallowest that was signaled, one of them has each lower price.
 - `guard` posts the guard price that the lot has just after its deal, and a percentage never posts more than that. Either is refused exactly when a number would be.
+
+**Undo**
+- A line of actions becomes the next to be undone exactly when some part of it went ahead. Otherwise it changes nothing.
+- `undo` puts back the whole game as it was before the latest such line, and leaves the earlier ones to be undone. If there's none, it changes nothing.
+- After `end` there's nothing to undo. No `undo` changes the turn or the signal, or cancels a rival's purchase.
 
 **The turtle's secret**
 - The market, which is all that the rivals see, is set up from the shell alone.
@@ -84,6 +89,7 @@ The proofs begin with a parsed command, and stop at the events that are to be pu
 
 - Parsing a line, and passing its actions to the rules.
 - All that's printed, including the words of a signal. In whole games, the announcement, the status line, the map and the table of lots are checked against the dive that follows, the tables against the market, and the last sales record against the sales that were announced. No line is wider than 80 columns.
+- The reply to `undo`, and which actions it names. In generated games, it's checked against the reply to the line that it takes back, and the game against one that's played again without that line.
 - The `Next:` line, and the reaches and lots that `threats` lists. In wild positions, the reaches and lots are compared with what idle rivals really have and can buy.
 - The exact figure for a percentage, and that `guard`, a percentage and `all` give the same replies and the same game as typing those lots and numbers.
 - Which plates adjoin, the order of turns, which plates surface and the harbor's opening price.

@@ -1,7 +1,7 @@
 // The conversation with the player: a line comes in, and some lines go out.
 import ./commands { Order, View }
 import ./game { Game }
-import ./market { Action, Market, Verb }
+import ./market { Action, Market, Sale, Verb }
 import ./narration { narrate }
 import ./pricing { Asking }
 import ./reports
@@ -15,6 +15,23 @@ const rules: [u8] = embed "rules.txt"
 type PlayedLine { before: Game, actions: List<Action> }
 
 pub type Session { game: Game, undoable: List<PlayedLine> = [], has_quit: Bool = false }
+  // No undo can go back to before the turtle moved or signaled, or cancel a rival's purchase.
+  claim every played in @undoable {
+    played.before.market.turn == @game.market.turn
+      and played.before.market.signal == @game.market.signal
+      and rivals_purchases(played.before.market) == rivals_purchases(@game.market)
+  }
+
+spec fn rivals_purchases(market: Market) -> [Sale] {
+  market.sales.filter(sale => sale.buyer != :you)
+}
+
+// Whether there's just one more line to undo than in `earlier`, and it leads back to that game.
+spec fn Session.is_one_line_after(self, earlier: Session) -> Bool {
+  @undoable.last() is some(latest)
+    and latest.before == earlier.game
+    and @undoable == earlier.undoable + [latest]
+}
 
 pub fn Session.new(seed: Int) -> Session { Session { game: Game(seed) } }
 
@@ -50,6 +67,16 @@ pub fn Session.respond(edit self, line: Str) -> Text {
   // A look at the game is made from the public market alone.
   claim if commands.parse(line) returns :show(view) { result == show(@game.market, view) }
 
+  // A line of actions either changes nothing, or is the next to be undone.
+  claim if commands.parse(line) returns :act(_) { self == old self or @is_one_line_after(old self) }
+
+  // `undo` goes back to the game before the latest such line, if there's been one since `end`.
+  claim if commands.parse(line) returns :undo {
+    if (old @undoable).is_empty() { self == old self } else { (old self).is_one_line_after(self) }
+  }
+
+  claim if commands.parse(line) returns :end_turn { @undoable.is_empty() }
+
   command = commands.parse(line) catch mistake { return mistake.message }
   match command {
     :act(orders) => @act(orders)
@@ -62,6 +89,9 @@ pub fn Session.respond(edit self, line: Str) -> Text {
 }
 
 fn Session.act(edit self, orders: [Order]) -> Text {
+  // A line can be undone exactly if some part of it went ahead, even one that changed nothing.
+  claim if Game.act returned _ { @is_one_line_after(old self) } else { self == old self }
+
   var reply = "", played = PlayedLine { before: @game, actions: [] }
   for order in orders {
     plates: List<Plate> = match order.target {
@@ -102,6 +132,16 @@ fn Session.undo(edit self) -> Text {
   @game = latest.before
   lines = latest.actions.reversed().map(action => narration.describe_undoing(action))
   "{lines.join("\n")}\n{status(@game.market)}"
+}
+
+// Plays a line of actions, and undoes it unless it did nothing. Nothing calls this.
+pub fn undo_leaves_no_trace(edit session: Session, orders: [Order]) {
+  // Replies are made from the session alone, so all later ones are as if the line wasn't typed.
+  claim identical(session, old session)
+
+  before = copy session
+  _ = session.act(orders)
+  if session != before { _ = session.undo() }
 }
 
 fn Session.end_turn(edit self) -> Text {
