@@ -32,6 +32,7 @@
 - The rent in `threats` is what the shallowest signaled dive would leave, even for a rival who has no turn in the next tide.
 - A turn has any number of actions. A mistyped line does nothing. If one lot on a line is refused, the others still go ahead.
 - `undo` takes back the whole of my latest line of this turn that went ahead and isn't yet taken back. A line went ahead if any part of it did, even a `post` of the same price. `end` is final, and so is all that came before it.
+- A refused line isn't tried again, even if `undo` takes back the deal that stood in its way.
 - `undo` replies with a line for each action that it took back, latest first, as in `You took back building on D2.`, or else with `There's nothing to undo.` The status line follows. It takes no other word.
 - No printed line is wider than 80 columns. A long list of lots goes on in the next line.
 - Equal fortunes share the win.

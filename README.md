@@ -89,7 +89,7 @@ The proofs begin with a parsed command, and stop at the events that are to be pu
 
 - Parsing a line, and passing its actions to the rules.
 - All that's printed, including the words of a signal. In whole games, the announcement, the status line, the map and the table of lots are checked against the dive that follows, the tables against the market, and the last sales record against the sales that were announced. No line is wider than 80 columns.
-- The reply to `undo`, and which actions it names. In generated games, it's checked against the reply to the line that it takes back, and the game against one that's played again without that line.
+- The reply to `undo`, and which actions it names. In generated games, it's checked against the reply to the line that it takes back, and the game against one that's played again up to that line.
 - The `Next:` line, and the reaches and lots that `threats` lists. In wild positions, the reaches and lots are compared with what idle rivals really have and can buy.
 - The exact figure for a percentage, and that `guard`, a percentage and `all` give the same replies and the same game as typing those lots and numbers.
 - Which plates adjoin, the order of turns, which plates surface and the harbor's opening price.

@@ -530,7 +530,8 @@ fn after_lines(seed: Int, lines: [Text]) -> Session {
   session
 }
 
-// The model strikes the line from all that was typed, and plays the rest again from the start.
+// The model strikes out the line and those that were passed over to reach it, and plays the rest
+// again from the start.
 test "after undo, the game is as if the line had never been typed" (
   seed: u32,
   turns: [[Keying; 8]; 12],
@@ -548,7 +549,7 @@ test "after undo, the game is as if the line had never been typed" (
       } else {
         if went_ahead.pop() is some((at, expected)) {
           expect reply == expected
-          _ = kept.remove(at)
+          kept.truncate(at)
         } else {
           expect reply == "There's nothing to undo."
         }
@@ -560,4 +561,13 @@ test "after undo, the game is as if the line had never been typed" (
     _ = session.respond("end")
     kept.push("end")
   }
+}
+
+test "a line that was refused isn't tried again when the one before it is taken back" {
+  var session = after_ends(0, 7)
+  expect session.outcome_of(line_for(:careful, session.game.market)).starts_with("You bought")
+  expect session.outcome_of("buy C2 guard C2 guard C2 guard").count("That costs 45,") == 3
+  _ = session.respond("undo")
+  expect session == after_ends(0, 7)
+  expect session.outcome_of("buy C2 guard") == "You bought C2 from Vera for 45, and posted it at 68"
 }
