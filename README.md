@@ -52,10 +52,12 @@ The figure is worked out just after that lot's own deal, and lots on a line go f
 
 `stet prove --list-claims` lists the claims. They take the rules from src/rulebook.stet, which is written apart from the code, and the course of play from src/fair_play.stet and src/idle_play.stet.
 
+The proofs cover what an action does once it reaches the rules. That your line is carried out with the lots and prices that you typed is only tested, and so is all that's printed. Nor is it proved that the program never crashes.
+
 **Actions,** yours and your rivals' alike
 - A purchase succeeds exactly when the lot is dry, isn't the buyer's, and they have its posted price. They pay just that, its owner gets all of it, and the sale is recorded. Nothing else but `undo` changes the record.
 - A build succeeds exactly when the lot is the builder's, has no inn, and they have the 20 or 30 that it costs. An owner can always post a price, and nobody else can.
-- A refused action changes nothing. A lot has at most one owner by its type.
+- A refused action changes nothing. A lot has at most one owner.
 
 **Tides**
 - The tax that's charged is a tenth, rounded up, of the prices posted before the turtle moved. Rent is paid on what's left, by height, adjoining lots and buildings. Nothing else touches a purse as a tide ends.
@@ -68,7 +70,8 @@ The figure is worked out just after that lot's own deal, and lots on a line go f
 - Moss and Vera each end their turn with no price higher than it takes to keep off everyone who is still to move. That covers the lots that they've just bought or built on, so all of Vera's are at 0.
 
 **Guard prices**
-- If you end your turn and no rival acts, none of them has a lot's guard price on any turn before your next while the lot is still yours, however deep the dive. If any dive is the shallowest that was signaled, one of them has each lower price.
+- If no rival buys, builds or changes a price before your next turn, none of them can afford a lot of yours at its guard price until then, however deep the dive. Some rival nearly always does one of those, and then nothing is promised.
+- With the rivals idle like that, one of them could afford any lower price, unless a dive goes to the deeper of its two depths.
 - `guard` posts the guard price that the lot has just after its deal, and a percentage never posts more than that. Either is refused exactly when a number would be.
 
 **Undo**
@@ -77,13 +80,11 @@ The figure is worked out just after that lot's own deal, and lots on a line go f
 - After `end` there's nothing to undo. No `undo` changes the turn or the signal, or cancels a rival's purchase.
 
 **The turtle's secret**
-- The market, which is all that the rivals see, is set up from the shell alone.
+- The rivals see only the market: the shell, lots, purses, sales, turn and signal. It's set up from the shell alone. That the shell is no clue to the dives is only tested.
 - In two games that differ only in their turtles, the rivals make the same moves until the tide ends. If both turtles then make the same secret choice of depth and give the same signal, the games stay the same up to your next turn.
-- The signal that's passed on to be announced is the one that the rivals act on. It stands for a whole tide, in which each rival plays out their plan and you have a turn.
-- A look at the game, including `threats` and `lots`, is made from the market alone. So are guard prices and percentages, whose code is given nothing else.
-- You only act on your own turn, and only `end` passes it on. A line that can't be parsed changes nothing, and nor does a blank one or a look at the game.
-
-The proofs begin with a parsed command, and stop at the events that are to be put into words. They don't show that the program never panics.
+- You're given the same signal that the rivals act on. It stands for a whole tide, in which everyone has a turn.
+- A look at the game, including `threats` and `lots`, is made from the market alone. So are guard prices and percentages.
+- You only act on your own turn, and only `end` passes it on. A mistyped line changes nothing, and nor does a blank one or a look at the game.
 
 ## What's only tested
 
