@@ -331,6 +331,51 @@ test "a guard price is no promise, since one rival can pay another" {
   expect news.contains("** Vera bought C3 from you for 36,")
 }
 
+test "a guard price allows for what the rest of its line pays a rival" {
+  var session = after_ends(1, 1)
+  expect session.respond("buy C1 guard D1 guard") == """
+    You bought C1 from Vera for 27, and posted it at 68
+    You bought D1 from Vera for 25, and posted it at 68
+    Tide 2: coins 8, rent 9, tax 14. Your move?
+    """
+  expect session.warnings() == "No lot of yours is in reach."
+}
+
+test "a percentage counts a neighbor that's bought later on its line, but not on the next line" {
+  var together = Session(1), apart = Session(1)
+  expect together.respond("buy D2 70% C2 70% C3 70%") == """
+    You bought D2 from the harbor for 24, and posted it at 29
+    You bought C2 from the harbor for 24, and posted it at 29
+    That costs 24, and you have 12.
+    Tide 1: coins 12, rent 8, tax 6. Your move?
+    """
+
+  for line in ["buy D2 70%", "buy C2 70%"] { _ = apart.respond(line) }
+  expect (apart.prices_of("D2"), apart.prices_of("C2")) == ("17, guard 61", "29, guard 61")
+}
+
+test "a lot that's built on twice is priced as an inn, and keeps the last price that went ahead" {
+  var session = after_ends(1, 4)
+  _ = session.respond("buy B1 1")
+  expect session.outcome_of("build B1 20% B1 10% B1 5") == """
+    You built a hut on B1 for 20, and posted it at 13
+    You built an inn on B1 for 30, and posted it at 6
+    B1 has an inn, and there's no room for more.
+    """
+  expect session.prices_of("B1") == "6, guard 26"
+}
+
+test "a refusal keeps its place in the line, and gives the coins that the player had then" {
+  var session = after_ends(1, 1)
+  expect session.outcome_of("buy C3 70% A1 70% D2 70% C1 guard F2 7") == """
+    You bought C3 from the harbor for 18, and posted it at 29
+    A1 is still underwater.
+    You bought D2 from the harbor for 18, and posted it at 29
+    That costs 27, and you have 24.
+    You bought F2 from the harbor for 18, and posted it at 7
+    """
+}
+
 // The number for an order, which a player finds by making the deal and then reading `lots`.
 fn Session.number_for(self, verb: Verb, name: Str, asking: Asking) -> Int {
   var trial = copy self
