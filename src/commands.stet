@@ -10,6 +10,8 @@ pub type Command = act(List<Order>) | undo | show(View) | end_turn | quit | noth
 pub data Order { verb: Verb, target: Target, asking: Asking }
 pub type Target = lot(Plate) | all_yours
 
+pub spec fn Order.names(self, plate: Plate) -> Bool { @target == :lot(plate) or @target == :all_yours }
+
 pub table Mistake | message: Str {
   unknown_command | "That isn't a command. Type help for the list."
   unknown_lot     | "There's no such lot. Use a name from the map, such as D2."

@@ -1,6 +1,6 @@
 // Turns the price that the player asked for into a number, from the public market alone.
 import ./market { Action, Market, Price, Verb }
-import ./rulebook { is_allowed, own_price_is_ignored }
+import ./rulebook { guard_due, is_allowed, own_price_is_ignored }
 import ./shell { Plate }
 import ./threats { guard_price }
 import ./valuation { Outlook }
@@ -9,6 +9,16 @@ pub type Percent = Int where 0 <= it <= 100
 
 // A share is of the lot's worth to the player, and stops at its guard price.
 pub type Asking = exactly(Price) | guard | share(Percent)
+
+// Whether the lot's posted price is what was asked for, going by this market.
+pub spec fn stands_as_asked(market: Market, plate: Plate, asking: Asking) -> Bool {
+  lot = market.lots[plate] else return false
+  match asking {
+    :exactly(number) => lot.price == number
+    :guard => lot.price == guard_due(market, plate)
+    :share(_) => lot.price <= guard_due(market, plate)
+  }
+}
 
 // The action as it would be typed with a number. This may fail with that action's refusal.
 pub fn action_for(market: Market, verb: Verb, plate: Plate, asking: Asking) -> Action {

@@ -222,6 +222,11 @@ pub spec fn turn_of(player: Player, tide: Int) -> Int {
   4 * (tide - 1) + (Int(player) - (tide - 1)).floor_mod(4)
 }
 
+// A lot's guard price.
+pub spec fn guard_due(market: Market, plate: Plate) -> Int {
+  1 + most_in_hand(market, plate, market.least_flood_level(), turn_of(:you, market.tide() + 1))
+}
+
 // The most that an idle rival has on a turn before `end` when the lot is above water, or else -1.
 pub spec fn most_in_hand(market: Market, plate: Plate, level: Int, end: Int) -> Int {
   moss = most_in_hand_of(market, :moss, plate, level, end)

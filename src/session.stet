@@ -3,7 +3,7 @@ import ./commands { Order, View }
 import ./game { Game }
 import ./market { Action, Market, Sale, Verb }
 import ./narration { narrate }
-import ./pricing { Asking }
+import ./pricing { Asking, stands_as_asked }
 import ./reports
 import ./shell { Plate }
 import ./shell_map
@@ -91,6 +91,14 @@ pub fn Session.respond(edit self, line: Str) -> Text {
 fn Session.act(edit self, orders: [Order]) -> Text {
   // A line can be undone exactly if some part of it went ahead, even one that changed nothing.
   claim if Game.act returned _ { @is_one_line_after(old self) } else { self == old self }
+
+  // Each lot ends as it was, or at a price that the line asked for it, going by the market that the
+  // whole line leaves.
+  claim every plate: Plate {
+    @game.market.lots[plate] == (old @game.market.lots)[plate] or any order in orders {
+      order.names(plate) and stands_as_asked(@game.market, plate, order.asking)
+    }
+  }
 
   var reply = "", played = PlayedLine { before: @game, actions: [] }
   for order in orders {

@@ -376,13 +376,11 @@ test "a refusal keeps its place in the line, and gives the coins that the player
     """
 }
 
-// The number for an order, which a player finds by making the deal and then reading `lots`.
-fn Session.number_for(self, verb: Verb, name: Str, asking: Asking) -> Int {
-  var trial = copy self
-  _ = trial.respond("{verb.name} {name} 77")
-  lots = rows(trial.respond("lots"))
+// The number for an order, as a player would work it out from the table of lots.
+fn number_for(table_text: Str, name: Str, asking: Asking) -> Int {
+  lots = rows(table_text)
 
-  // If the lot isn't theirs by then, the deal is refused at any price.
+  // If the lot isn't theirs, the deal was refused, and would be at any price.
   row = lots.first_where(row => row[0] == name and row[2] == "You") else return 77
   guard = row[7].to_int() else panic("a guard price is a number")
   worth = row[8].to_int() else panic("a worth is a number")
@@ -396,10 +394,15 @@ fn Session.number_for(self, verb: Verb, name: Str, asking: Asking) -> Int {
 // Types `line`, and checks it against typing these lots with numbers, both on a line each and all
 // on one. Only the second leaves the same lines to undo.
 fn Session.expect_same_by_hand(edit self, line: Str, verb: Verb, lots: [(Text, Asking)]) {
+  // The numbers come from trying all of the deals, and then reading `lots`.
+  var trial = copy self
+  for (name, _) in lots { _ = trial.respond("{verb.name} {name} 77") }
+  table_text = trial.respond("lots")
+
   var apart = copy self, together = copy self
   var numbered = "{verb.name}", outcomes = List<Text>()
   for (name, asking) in lots {
-    number = apart.number_for(verb, name, asking)
+    number = number_for(table_text, name, asking)
     outcomes.push(apart.outcome_of("{verb.name} {name} {number}"))
     numbered.add(" {name} {number}")
   }
@@ -439,6 +442,38 @@ test "guard and a percentage do just what typing their numbers would" (
       session.expect_same_by_hand(line, verb, lots)
     }
 
+    _ = session.respond("end")
+  }
+}
+
+// With so few lots to pick from, a line often names one twice.
+type Pick = Int where 0 <= it < 4
+
+// Cheap lots come first, so that several deals on a line can go ahead.
+fn likeliest_lots(market: Market, verb: Verb) -> List<Plate> {
+  shell.plates
+    .filter(plate => market.lots[plate] is not none)
+    .sorted_by(
+      plate => (market.owns(:you, plate) == (verb == :buy), market.lots[plate]?.price else 0)
+    )
+}
+
+test "each price of a line is the one that lots gives once all of its deals are done" (
+  seed: u32,
+  turns: [[(Pick, Asking); 4]; 12],
+) {
+  var session = Session(seed)
+  for picks in turns {
+    // The lines are tried on the side, so that wild prices don't put the player out of the game.
+    for verb in Verb.all {
+      var aside = copy session
+      plates = likeliest_lots(session.game.market, verb)
+      lots = picks.map(((pick, asking)) => ("{name_of(plates[pick])}", asking))
+      pairs = lots.map(((name, asking)) => "{name} {word_for(asking)}")
+      aside.expect_same_by_hand("{verb.name} {pairs.join(" ")}", verb, lots)
+    }
+
+    _ = session.respond(line_for(:careful, session.game.market))
     _ = session.respond("end")
   }
 }

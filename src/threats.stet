@@ -1,6 +1,6 @@
 // Who moves before the player does again, and what they could pay, from the public market alone.
 import ./market { Market, Player, mover_at, player_count, tide_count }
-import ./rulebook { most_in_hand, turn_of }
+import ./rulebook { guard_due, turn_of }
 import ./shell { Plate }
 
 pub const rivals = [Player.moss, :vera, :gull]
@@ -64,8 +64,7 @@ fn reach_for_lot(market: Market, rival: Player, plate: Plate) -> Int? {
 
 // The lowest price for this lot that's beyond every rival's reach.
 pub fn guard_price(market: Market, plate: Plate) -> Int {
-  claim result
-    == 1 + most_in_hand(market, plate, market.least_flood_level(), turn_of(:you, market.tide() + 1))
+  claim result == guard_due(market, plate)
 
   var price = 0
   for rival in rivals {
