@@ -19,6 +19,7 @@
 13. The `Next:` line, `threats`, guard prices and percentages tell me no more about the turtle than its signal does.
 14. `guard`, a percentage and `all` do exactly what typing those lots and numbers would.
 15. After `undo`, the game goes on exactly as if I had never typed the line that it took back.
+16. Once a line is done, a lot that it last priced with `guard` is at the guard price that `lots` shows.
 
 ## Other rules
 - The game's numbers (rents, appraisals, odds and turn order) are in src/rules.txt, which `rules` prints.

@@ -46,13 +46,13 @@ Wherever `buy`, `build` or `post` takes a price, you may also type:
 - `guard`, for the lot's guard price.
 - `0%` to `100%`, for that share of its "Worth to you", rounded down, or its guard price if that's lower.
 
-The figure is worked out just after that lot's own deal, and lots on a line go from left to right. The reply gives the number, and nothing adjusts it later, so post again after you've paid a rival. In `post` alone, `all` stands for each of your lots, and mixes with named ones.
+A line's deals go from left to right, and each `guard` and percentage is worked out once they're all done. The reply gives each figure, and a number stays as you typed it. A lot that's named twice keeps the last price that went ahead. Nothing adjusts a price after its line, nor a lot that the line didn't name, so post your other lots again after you've paid a rival. In `post` alone, `all` stands for each of your lots, and mixes with named ones.
 
 ## What's proved
 
 `stet prove --list-claims` lists the claims. They take the rules from src/rulebook.stet, which is written apart from the code, and the course of play from src/fair_play.stet and src/idle_play.stet.
 
-The proofs cover what an action does once it reaches the rules. That your line is carried out with the lots and prices that you typed is only tested, and so is all that's printed. Nor is it proved that the program never crashes.
+The proofs cover what an action does once it reaches the rules, and the prices that a line leaves. That your line is read rightly, and that each of its deals is tried in turn, is only tested, and so is all that's printed. Nor is it proved that the program never crashes.
 
 **Actions,** yours and your rivals' alike
 - A purchase succeeds exactly when the lot is dry, isn't the buyer's, and they have its posted price. They pay just that, its owner gets all of it, and the sale is recorded. Nothing else but `undo` changes the record.
@@ -72,7 +72,8 @@ The proofs cover what an action does once it reaches the rules. That your line i
 **Guard prices**
 - If no rival buys, builds or changes a price before your next turn, none of them can afford a lot of yours at its guard price until then, however deep the dive. Some rival nearly always does one of those, and then nothing is promised.
 - With the rivals idle like that, one of them could afford any lower price, unless a dive goes to the deeper of its two depths.
-- `guard` posts the guard price that the lot has just after its deal, and a percentage never posts more than that. Either is refused exactly when a number would be.
+- Once a line is done, each lot has the price that its last deal to go ahead asked for. For `guard`, that's the guard price that the lot has after the whole line, and a percentage is never above that. Either is refused exactly when a number would be.
+- A line changes no lot that it didn't name.
 
 **Undo**
 - A line of actions becomes the next to be undone exactly when some part of it went ahead. Otherwise it changes nothing.
@@ -88,7 +89,7 @@ The proofs cover what an action does once it reaches the rules. That your line i
 
 ## What's only tested
 
-- Parsing a line, and passing its actions to the rules.
+- Parsing a line, and passing each of its deals to the rules in order.
 - All that's printed, including the words of a signal. In whole games, the announcement, the status line, the map and the table of lots are checked against the dive that follows, the tables against the market, and the last sales record against the sales that were announced. No line is wider than 80 columns.
 - The reply to `undo`, and which actions it names. In generated games, it's checked against the reply to the line that it takes back, and the game against one that's played again up to that line.
 - The `Next:` line, and the reaches and lots that `threats` lists. In wild positions, the reaches and lots are compared with what idle rivals really have and can buy.

@@ -10,7 +10,9 @@ pub type Command = act(List<Order>) | undo | show(View) | end_turn | quit | noth
 pub data Order { verb: Verb, target: Target, asking: Asking }
 pub type Target = lot(Plate) | all_yours
 
-pub spec fn Order.names(self, plate: Plate) -> Bool { @target == :lot(plate) or @target == :all_yours }
+pub spec fn Order.names(self, plate: Plate) -> Bool {
+  @target == :lot(plate) or @target == :all_yours
+}
 
 pub table Mistake | message: Str {
   unknown_command | "That isn't a command. Type help for the list."

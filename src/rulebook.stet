@@ -64,6 +64,10 @@ pub spec fn only_changes_lot(before: Market, after: Market, plate: Plate) -> Boo
     and every other in 0..plate_count { other == plate or after.lots[other] == before.lots[other] }
 }
 
+pub spec fn rivals_purchases(market: Market) -> [Sale] {
+  market.sales.filter(sale => sale.buyer != :you)
+}
+
 // What a plate pays its owner each tide.
 pub spec fn rent_due(lots: Lots, heights: Heights, plate: Plate) -> Int {
   claim result >= 0

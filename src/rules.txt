@@ -30,9 +30,10 @@ GUARD     A lot's guard price is one more than the greatest reach, or 0 if
           can raise coins by their own moves.
 NAMING    For a price, you may type guard, or 0% to 100% for that share of the
           lot's worth to you, rounded down, or its guard price if that's lower.
-          Each is worked out just after that lot's own deal, from left to
-          right, and nothing adjusts it later. With post, all stands for each
-          of your lots, as in post all 70% D2 guard.
+          Each is worked out once all of the line's deals are done. Nothing
+          adjusts a price after its line, nor a lot that the line didn't name.
+          A lot named twice keeps the last price that went ahead. With post,
+          all stands for each of your lots, as in post all 70% D2 guard.
 
 Moss dreads the water, and lets low ground go cheap. Vera prizes a lot beside
 her own, and underprices a stray one. Gull thinks that the sea won't come.

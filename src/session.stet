@@ -1,11 +1,11 @@
 // The conversation with the player: a line comes in, and some lines go out.
 import ./commands { Order, View }
+import ./dealing { is_priced_as_ordered }
 import ./game { Game }
-import ./market { Action, Market, Sale, Verb }
+import ./market { Action, Market }
 import ./narration { narrate }
-import ./pricing { Asking, stands_as_asked }
 import ./reports
-import ./shell { Plate }
+import ./rulebook { rivals_purchases }
 import ./shell_map
 
 const help: [u8] = embed "help.txt"
@@ -21,10 +21,6 @@ pub type Session { game: Game, undoable: List<PlayedLine> = [], has_quit: Bool =
       and played.before.market.signal == @game.market.signal
       and rivals_purchases(played.before.market) == rivals_purchases(@game.market)
   }
-
-spec fn rivals_purchases(market: Market) -> [Sale] {
-  market.sales.filter(sale => sale.buyer != :you)
-}
 
 // Whether there's just one more line to undo than in `earlier`, and it leads back to that game.
 spec fn Session.is_one_line_after(self, earlier: Session) -> Bool {
@@ -70,6 +66,11 @@ pub fn Session.respond(edit self, line: Str) -> Text {
   // A line of actions either changes nothing, or is the next to be undone.
   claim if commands.parse(line) returns :act(_) { self == old self or @is_one_line_after(old self) }
 
+  // It leaves no stale price, and changes no lot that it didn't name.
+  claim if commands.parse(line) returns :act(orders) {
+    is_priced_as_ordered(old @game.market, orders, @game.market)
+  }
+
   // `undo` goes back to the game before the latest such line, if there's been one since `end`.
   claim if commands.parse(line) returns :undo {
     if (old @undoable).is_empty() { self == old self } else { (old self).is_one_line_after(self) }
@@ -91,48 +92,12 @@ pub fn Session.respond(edit self, line: Str) -> Text {
 fn Session.act(edit self, orders: [Order]) -> Text {
   // A line can be undone exactly if some part of it went ahead, even one that changed nothing.
   claim if Game.act returned _ { @is_one_line_after(old self) } else { self == old self }
+  claim is_priced_as_ordered(old @game.market, orders, @game.market)
 
-  // Each lot ends as it was, or at a price that the line asked for it, going by the market that the
-  // whole line leaves.
-  claim every plate: Plate {
-    @game.market.lots[plate] == (old @game.market.lots)[plate] or any order in orders {
-      order.names(plate) and stands_as_asked(@game.market, plate, order.asking)
-    }
-  }
-
-  var reply = "", played = PlayedLine { before: @game, actions: [] }
-  for order in orders {
-    plates: List<Plate> = match order.target {
-      :lot(plate) => [plate]
-      :all_yours => @game.market.holdings(:you)
-    }
-
-    if plates.is_empty() { reply.add("You have no land.\n") }
-    for plate in plates {
-      reply.add("{@act_on_lot(order.verb, plate, order.asking, edit played.actions)}\n")
-    }
-  }
-
+  var played = PlayedLine { before: @game, actions: [] }
+  reply = dealing.carry_out(edit @game, orders, edit played.actions)
   if not played.actions.is_empty() { @undoable.push(played) }
   reply + status(@game.market)
-}
-
-// Adds the action to `done` if it goes ahead.
-fn Session.act_on_lot(
-  edit self,
-  verb: Verb,
-  plate: Plate,
-  asking: Asking,
-  edit done: List<Action>,
-) -> Text {
-  {
-    action = pricing.action_for(@game.market, verb, plate, asking)
-    event = @game.act(action)
-    done.push(action)
-    narrate([event])
-  } catch refusal {
-    narration.explain(refusal, plate, @game.market.coins(:you))
-  }
 }
 
 fn Session.undo(edit self) -> Text {

@@ -1,6 +1,7 @@
-import ./market { Action, Player }
+import ./market { Action, Player, Verb }
+import ./pricing { Asking }
 import ./rivals { Temperament }
-import ./shell { name_of }
+import ./shell { Plate, name_of }
 import ./threats
 import ./valuation { Outlook }
 
@@ -205,6 +206,16 @@ test "help and the rules explain the ways to name a price, and warn that guard i
   )
 }
 
+test "the rules say when a price is worked out" {
+  var session = Session(1)
+  page = session.respond("rules")
+  text = page.words().list().join(" ")
+  expect text.contains("Each is worked out once all of the line's deals are done.")
+  expect text.contains(
+    "Nothing adjusts a price after its line, nor a lot that the line didn't name."
+  )
+}
+
 test "leaving early shows the fortunes" {
   var session = Session(1)
   _ = session.respond("buy D2 30")
@@ -368,9 +379,9 @@ test "a lot that's built on twice is priced as an inn, and keeps the last price 
 test "a refusal keeps its place in the line, and gives the coins that the player had then" {
   var session = after_ends(1, 1)
   expect session.outcome_of("buy C3 70% A1 70% D2 70% C1 guard F2 7") == """
-    You bought C3 from the harbor for 18, and posted it at 29
+    You bought C3 from the harbor for 18, and posted it at 21
     A1 is still underwater.
-    You bought D2 from the harbor for 18, and posted it at 29
+    You bought D2 from the harbor for 18, and posted it at 21
     That costs 27, and you have 24.
     You bought F2 from the harbor for 18, and posted it at 7
     """
