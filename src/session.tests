@@ -662,3 +662,47 @@ test "a line that was refused isn't tried again when the one before it is taken 
   expect session == after_ends(0, 7)
   expect session.outcome_of("buy C2 guard") == "You bought C2 from Vera for 45, and posted it at 68"
 }
+
+fn debt_warning(debt: Int) -> Text {
+  "Warning: as things stand, you could end this tide {debt} in debt."
+}
+
+test "a ruinous price is warned of above each status line, and still goes ahead" {
+  var session = Session(1)
+  ending = """
+    Warning: as things stand, you could end this tide 961 in debt.
+    Tide 1: coins 36, rent 3, tax 1000. Your move?
+    """
+  expect session.respond("buy D2 9999")
+    == "You bought D2 from the harbor for 24, and posted it at 9999\n{ending}"
+  expect session.respond("") == ending
+
+  screen = session.respond("end")
+  lines = screen.lines()
+  expect lines[lines.size - 3].starts_with("Coins: You -961,")
+  next_ending = "{debt_warning(1958)}\nTide 2: coins -961, rent 3, tax 1000. Your move?"
+  expect lines.last_items(2).join("\n") == next_ending
+  expect session.respond("undo") == "There's nothing to undo.\n{next_ending}"
+
+  for _ in 2..11 { _ = session.respond("end") }
+  expect session.respond("end").contains("\n{debt_warning(11928)}\nTide 12: ")
+}
+
+test "a debt of 1 is warned of, even after undo, and breaking even isn't" {
+  var session = Session(1)
+  ending = "{debt_warning(1)}\nTide 1: coins 36, rent 3, tax 40. Your move?"
+  expect session.respond("buy D2 391").ends_with("at 391\n{ending}")
+  expect session.respond("post D2 390")
+    == "You posted D2 at 390\nTide 1: coins 36, rent 3, tax 39. Your move?"
+  expect session.respond("undo") == "You took back posting D2.\n{ending}"
+}
+
+test "a warning doesn't count the rent of a lot at risk, even if the dive will spare it" {
+  var session = after_ends(29, 8)
+  expect session.respond("buy C1 430").ends_with(
+    "\n{debt_warning(1)}\nTide 9: coins 42, rent 6, tax 43. A DIVE IS COMING. Your move?"
+  )
+  expect session.respond("post C1 420")
+    == "You posted C1 at 420\nTide 9: coins 42, rent 6, tax 42. A DIVE IS COMING. Your move?"
+  expect session.respond("end").contains("\nRent: You 6,")
+}
