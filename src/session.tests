@@ -1,5 +1,6 @@
+import ./helpers { finish_tide, wild_game }
 import ./market { Action, Player, Verb }
-import ./pricing { Asking }
+import ./pricing { Asking, Percent }
 import ./rivals { Temperament }
 import ./shell { Plate, name_of }
 import ./threats
@@ -705,4 +706,69 @@ test "a warning doesn't count the rent of a lot at risk, even if the dive will s
   expect session.respond("post C1 420")
     == "You posted C1 at 420\nTide 9: coins 42, rent 6, tax 42. A DIVE IS COMING. Your move?"
   expect session.respond("end").contains("\nRent: You 6,")
+}
+
+// What a reply says of debt. Its only place is just above the status line.
+fn debt_notice_in(reply: Str) -> Text? {
+  lines = reply.lines()
+  at = try lines.find_where(line => line.contains(" in debt"))
+  expect at == lines.size - 2 and lines[at + 1].ends_with("Your move?")
+  "{lines[at]}"
+}
+
+// What it should say, as found by letting the tide end with the deepest dive.
+fn debt_notice_due(market: Market) -> Text? {
+  var worst = copy market
+  _ = finish_tide(edit worst, goes_deeper: true)
+  if market.holdings(:you).is_empty() or worst.coins(:you) >= 0 { return none }
+  debt_warning(-worst.coins(:you))
+}
+
+test "in any position, the player is told of just the debt that the tide could leave" (seed: u32) {
+  for market in wild_game(seed).filter(market => market.mover() == :you) {
+    expect debt_notice_in(status(market)) == debt_notice_due(market)
+  }
+}
+
+// A line whose tax is about the player's coins plus this share of their rent.
+fn risky_line(market: Market, share: Percent) -> Text {
+  count = market.holdings(:you).size
+  tax = market.coins(:you) + market.income(:you) * share / 100
+  if count == 0 or tax < 0 { "" } else { "post all {10 * tax / count + 1}" }
+}
+
+// Whether `end` would take the player into debt, with no rival buying from them first.
+fn would_end_in_debt(game: Game) -> Bool {
+  var played = copy game
+  for event in played.end_turn() {
+    if event is :acted(_, _, lot) and lot.owner == :you { return false }
+    if event is :tide_ended(reckoning) {
+      return game.market.coins(:you) - reckoning.taxes[0] + reckoning.rents[0] < 0
+    }
+  }
+
+  panic("a tide ends")
+}
+
+test "no tide ends in a debt that the player wasn't told of, unless a rival bought from them" (
+  seed: u32,
+  shares: [Percent; 12],
+) {
+  var session = Session(seed)
+  for share in shares {
+    for action in careful.plan(session.game.market) { _ = session.respond(typed(action)) }
+
+    // The risk is run on the side, so that the player still has land in the next tide.
+    var aside = copy session, notice: Text? = none
+    for line in [risky_line(session.game.market, share), "post all 9999", "undo", ""] {
+      notice = debt_notice_in(aside.respond(line))
+      expect notice == debt_notice_due(aside.game.market)
+    }
+
+    if would_end_in_debt(aside.game) { expect notice is not none }
+    screen = aside.respond("end")
+    expect debt_notice_in(screen)
+      == if aside.is_over() { none } else { debt_notice_due(aside.game.market) }
+    _ = session.respond("end")
+  }
 }
