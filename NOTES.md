@@ -16,10 +16,11 @@
 10. In the last tide, neither Moss nor Vera pays tax on a higher price than it takes to keep off everyone who is still to move.
 11. Their dropping those prices changes no sale, and neither my fortune nor Gull's.
 12. If I end my turn with a lot at its guard price, no rival can pay that before my next turn, unless some rival first buys, builds or changes a price. No lower price assures that.
-13. The `Next:` line, `threats`, guard prices and percentages tell me no more about the turtle than its signal does.
+13. The `Next:` line, `threats`, guard prices, percentages and the warning of debt tell me no more about the turtle than its signal does.
 14. `guard`, a percentage and `all` do exactly what typing those lots and numbers would.
 15. After `undo`, the game goes on exactly as if I had never typed the line that it took back.
 16. Once a line is done, a lot that it last priced with `guard` is at the guard price that `lots` shows.
+17. If no rival buys from me before the tide ends, and I have land, I never end it in debt without having been warned.
 
 ## Other rules
 - The game's numbers (rents, appraisals, odds and turn order) are in src/rules.txt, which `rules` prints.

@@ -34,6 +34,14 @@ A line went ahead if any part of it did, even a `post` of the same price. A look
 
 **`end` is final.** It shows you what the rivals and the turtle do, so `undo` only goes back to the start of your turn.
 
+### Debt
+
+Tax that you can't pay is debt, and a debtor can't buy or build. While you have land, the game takes your coins, less your tax, plus your rent. Under a dive signal, it counts just the rent that the deepest dive it allows would leave. If the sum is below 0, each status line has a warning above it:
+
+    Warning: as things stand, you could end this tide 961 in debt.
+
+Nothing is refused and `end` asks no question, so post less or `undo` first. The sum doesn't allow for a rival buying from you, which can cost you more in rent than it pays.
+
 ### Pricing against your rivals
 
 Each turn's screen says all that comes before your next turn, as in `Next: Moss, tide ends, Gull, you.`

@@ -314,9 +314,20 @@ pub fn Market.least_flood_level(self) -> Int { flood_level(@signal, false) }
 pub fn Market.best_income(self, player: Player) -> Int {
   claim result == income_above(@lots, @heights, @least_flood_level(), player)
 
+  @income_left(player, @least_flood_level())
+}
+
+// The same after the deepest.
+pub fn Market.worst_income(self, player: Player) -> Int {
+  @income_left(player, flood_level(@signal, true))
+}
+
+fn Market.income_left(self, player: Player, level: Int) -> Int {
+  claim result == income_above(@lots, @heights, level, player)
+
   var lots = @lots
-  _ = wash(edit lots, @heights, @least_flood_level())
-  proof income_after_dive(@lots, lots, @heights, @least_flood_level(), player)
+  _ = wash(edit lots, @heights, level)
+  proof income_after_dive(@lots, lots, @heights, level, player)
   Market { heights: @heights, lots }.income(player)
 }
 

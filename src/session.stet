@@ -1,6 +1,7 @@
 // The conversation with the player: a line comes in, and some lines go out.
 import ./commands { Order, View }
 import ./dealing { is_priced_as_ordered }
+import ./debts
 import ./game { Game }
 import ./market { Action, Market }
 import ./narration { narrate }
@@ -169,7 +170,13 @@ fn final_screen(market: Market) -> Text {
     """
 }
 
+// The status line, below any notice of debt.
 fn status(market: Market) -> Text {
-  warning = if market.signal == :rise { "" } else { " A DIVE IS COMING." }
-  "Tide {market.tide()}: coins {market.coins(:you)}, rent {market.income(:you)}, tax {market.tax(:you)}.{warning} Your move?"
+  notice: Text = match debts.standing(market) {
+    :safe => ""
+    :could_owe(debt) => "Warning: as things stand, you could end this tide {debt} in debt.\n"
+  }
+
+  dive = if market.signal == :rise { "" } else { " A DIVE IS COMING." }
+  "{notice}Tide {market.tide()}: coins {market.coins(:you)}, rent {market.income(:you)}, tax {market.tax(:you)}.{dive} Your move?"
 }
