@@ -772,3 +772,40 @@ test "no tide ends in a debt that the player wasn't told of, unless a rival boug
     _ = session.respond("end")
   }
 }
+
+const out_notice = "You have no land and are in debt, so you're out. Type end to watch, or quit."
+
+test "a debtor with no land is told that they're out, and can watch to the end" {
+  var session = after_ends(29, 8)
+  expect debt_notice_in(session.respond("buy F3 480")) == debt_warning(1)
+  for tide in 10..=12 {
+    screen = session.respond("end")
+    expect screen.contains("\nYou have no land.\n")
+    expect not screen.contains("bargain") and not screen.contains("Warning")
+    expect screen.contains("\n{out_notice}\nTide {tide}: coins -1, rent 0, tax 0. ")
+    if tide == 10 { expect screen.ends_with("tax 0. Your move?") }
+    for line in ["", "undo", "buy D2 5", "post all 5"] {
+      expect debt_notice_in(session.respond(line)) == out_notice
+    }
+
+    expect_true_tables(edit session, session.game.market)
+  }
+
+  expect session.respond("end").contains("=== Final fortunes ===")
+  expect session.game.market.coins(:you) == -1
+}
+
+test "a player with no land and no coins isn't out" {
+  var session = after_ends(29, 8)
+  expect debt_notice_in(session.respond("buy F3 470")) is none
+  screen = session.respond("end")
+  expect screen.contains("\nYou have no land. Type lots to look for a bargain.\n")
+  expect screen.ends_with("\nTide 10: coins 0, rent 0, tax 0. Your move?")
+  expect debt_notice_in(screen) is none
+}
+
+test "nothing is said of a rival who is out" {
+  var session = after_ends(365, 10)
+  expect debt_notice_in(session.respond("end")) is none
+  expect session.game.market.coins(:vera) == -1 and session.game.market.holdings(:vera).is_empty()
+}
