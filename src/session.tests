@@ -716,17 +716,31 @@ fn debt_notice_in(reply: Str) -> Text? {
   "{lines[at]}"
 }
 
-// What it should say, as found by letting the tide end with the deepest dive.
+// Whether the player earns anything, or could pay for a lot that was posted at 0.
+fn has_a_future(market: Market) -> Bool { market.income(:you) > 0 or market.coins(:you) >= 0 }
+
+// What a reply should say of debt, as found by letting the tide end with the deepest dive.
 fn debt_notice_due(market: Market) -> Text? {
   var worst = copy market
   _ = finish_tide(edit worst, goes_deeper: true)
-  if market.holdings(:you).is_empty() or worst.coins(:you) >= 0 { return none }
-  debt_warning(-worst.coins(:you))
+  if worst.coins(:you) >= 0 { return none }
+  if has_a_future(market) { debt_warning(-worst.coins(:you)) } else { "{out_notice}" }
 }
 
 test "in any position, the player is told of just the debt that the tide could leave" (seed: u32) {
   for market in wild_game(seed).filter(market => market.mover() == :you) {
     expect debt_notice_in(status(market)) == debt_notice_due(market)
+  }
+}
+
+test "in any position, only a player who could still buy is told to look for a bargain" (
+  seed: u32,
+) {
+  for market in wild_game(seed).filter(market => market.mover() == :you) {
+    screen = turn_screen(market)
+    is_landless = market.holdings(:you).is_empty()
+    expect screen.contains("bargain") == (is_landless and has_a_future(market))
+    expect screen.contains("\nYou have no land.\n") == (not has_a_future(market))
   }
 }
 
