@@ -16,17 +16,19 @@
 10. In the last tide, neither Moss nor Vera pays tax on a higher price than it takes to keep off everyone who is still to move.
 11. Their dropping those prices changes no sale, and neither my fortune nor Gull's.
 12. If I end my turn with a lot at its guard price, no rival can pay that before my next turn, unless some rival first buys, builds or changes a price. No lower price assures that.
-13. The `Next:` line, `threats`, guard prices, percentages and the warning of debt tell me no more about the turtle than its signal does.
+13. The `Next:` line, `threats`, guard prices, percentages, the warning of debt and the line that says I'm out tell me no more about the turtle than its signal does.
 14. `guard`, a percentage and `all` do exactly what typing those lots and numbers would.
 15. After `undo`, the game goes on exactly as if I had never typed the line that it took back.
 16. Once a line is done, a lot that it last priced with `guard` is at the guard price that `lots` shows.
-17. If no rival buys from me before the tide ends, and I have land, I never end it in debt without having been warned.
+17. If no rival buys from me before the tide ends, I never end it in debt without having been warned or told that I'm out.
 
 ## Other rules
 - The game's numbers (rents, appraisals, odds and turn order) are in src/rules.txt, which `rules` prints.
 - Everyone starts with 60 coins. The 9 highest of the 21 plates start dry, and each rise opens the next 2. A dive opens none, and what it washes is on sale again at once for 24, even if the harbor had marked it down.
 - A dive takes both the deed and the building, and the owner gets nothing.
 - Unpaid tax is debt, and nothing is foreclosed. A debtor can't buy, even at a price of 0.
+- The warning of debt also shows if I'm already in debt and the sum is below 0, and in the last tide. A look at the game or a mistyped line has no status line, and so no warning.
+- When I'm out, the screen says just `You have no land.`, with no word of a bargain. Nothing is said of a rival who's out.
 - Land counts in a fortune by its rent, never by its posted price.
 - A posted price is a whole number from 0 to 9999, which is more than anyone can earn. I may type it as `guard`, or as a whole percentage from `0%` to `100%`, whose number is read like any other price's. Anything else spoils the whole line.
 - `all` is a lot's name in `post` alone. If I have no land, it's refused with `You have no land.`, and the rest of the line goes ahead.

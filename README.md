@@ -42,6 +42,8 @@ Tax that you can't pay is debt, and a debtor can't buy or build. While you have 
 
 Nothing is refused and `end` asks no question, so post less or `undo` first. The sum doesn't allow for a rival buying from you, which can cost you more in rent than it pays.
 
+With no land and coins below 0, you can never buy or earn again, so a line says that you're out in the warning's place. Every command still works, and `end` lets you watch the rest.
+
 ### Pricing against your rivals
 
 Each turn's screen says all that comes before your next turn, as in `Next: Moss, tide ends, Gull, you.`

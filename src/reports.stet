@@ -1,5 +1,6 @@
 // The tables that the player can ask for.
 import unicode
+import ./debts
 import ./market { Market, Player, tide_count }
 import ./narration
 import ./shell { Plate }
@@ -11,6 +12,7 @@ pub fn all_lots(market: Market) -> Text {
 }
 
 pub fn your_lots(market: Market) -> Text {
+  if debts.standing(market) == :out { return "You have no land." }
   holdings = market.holdings(:you)
   if holdings.is_empty() { return "You have no land. Type lots to look for a bargain." }
   lot_table(market, holdings)

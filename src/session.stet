@@ -175,6 +175,7 @@ fn status(market: Market) -> Text {
   notice: Text = match debts.standing(market) {
     :safe => ""
     :could_owe(debt) => "Warning: as things stand, you could end this tide {debt} in debt.\n"
+    :out => "You have no land and are in debt, so you're out. Type end to watch, or quit.\n"
   }
 
   dive = if market.signal == :rise { "" } else { " A DIVE IS COMING." }
