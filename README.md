@@ -76,6 +76,11 @@ The proofs cover what an action does once it reaches the rules, and the prices t
 - A lot that the sea doesn't reach stays as it was, except that the harbor takes a quarter off its own.
 - You only lose a lot by being paid your price, or as a tide ends whose signal put it at risk, unless you take back buying it.
 
+**Debt**
+- If no rival buys from you before the tide ends, you only end it in debt if a warning was due or you were out, whatever else the rivals do and however deep the dive. The warning's figure is then the most that you can owe, and is exact unless a dive stops at the shallower of its two depths.
+- You only count as out if you're in debt, and can't buy, build or post.
+- The status that ends a reply, with any word of debt, is made from the market as it then is, and from nothing else. Its words are only tested.
+
 **The last tide**
 - Moss and Vera each end their turn with no price higher than it takes to keep off everyone who is still to move. That covers the lots that they've just bought or built on, so all of Vera's are at 0.
 
@@ -101,6 +106,7 @@ The proofs cover what an action does once it reaches the rules, and the prices t
 
 - Parsing a line, and passing each of its deals to the rules in order.
 - All that's printed, including the words of a signal. In whole games, the announcement, the status line, the map and the table of lots are checked against the dive that follows, the tables against the market, and the last sales record against the sales that were announced. No line is wider than 80 columns.
+- The warning of debt and the line that says you're out. In wild positions and whole games, their words, figure and place are checked against a tide that really ends.
 - The reply to `undo`, and which actions it names. In generated games, it's checked against the reply to the line that it takes back, and the game against one that's played again up to that line.
 - The `Next:` line, and the reaches and lots that `threats` lists. In wild positions, the reaches and lots are compared with what idle rivals really have and can buy.
 - The exact figure for a percentage, and that `guard`, a percentage and `all` give the same replies and the same game as typing those lots and numbers.

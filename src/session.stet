@@ -64,6 +64,12 @@ pub fn Session.respond(edit self, line: Str) -> Text {
   // A look at the game is made from the public market alone.
   claim if commands.parse(line) returns :show(view) { result == show(@game.market, view) }
 
+  // Any other reply that asks for a move ends with the status of the market as it now is. So what
+  // it says of debt is never stale, and uses no secret.
+  claim if commands.parse(line) returns :act(_) | :undo | :end_turn | :nothing {
+    @is_over() or result.ends_with(status(@game.market))
+  }
+
   // A line of actions either changes nothing, or is the next to be undone.
   claim if commands.parse(line) returns :act(_) { self == old self or @is_one_line_after(old self) }
 
