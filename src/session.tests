@@ -207,6 +207,17 @@ test "help and the rules explain the ways to name a price, and warn that guard i
   )
 }
 
+test "help ends with what guard can cost, in the greeting too, and the rules say the same" (
+  seed: u32,
+) {
+  caution = "Unlike a percentage, guard ignores worth, so its tax can exceed a lot's rent."
+  var session = Session(seed)
+  expect session.greeting().contains("\n{caution}\n\n=== Tide 1 ")
+  expect session.respond("help").ends_with("\n{caution}")
+  page = session.respond("rules")
+  expect page.words().list().join(" ").contains(caution)
+}
+
 test "the rules say when a price is worked out" {
   var session = Session(1)
   page = session.respond("rules")
