@@ -218,6 +218,27 @@ test "help ends with what guard can cost, in the greeting too, and the rules say
   expect page.words().list().join(" ").contains(caution)
 }
 
+test "help warns of any way to have a price worked out that can exceed the lot's worth" (
+  seed: u32,
+  asking: Asking,
+) {
+  if asking is :exactly(_) { return }
+  var session = Session(seed)
+  while not session.is_over() {
+    for action in careful.plan(session.game.market) { _ = session.respond(typed(action)) }
+    _ = session.respond("post all {word_for(asking)}")
+    for row in rows(session.respond("lots")).filter(row => row[2] == "You") {
+      price = row[6].to_int() else panic("a price is a number")
+      worth = row[8].to_int() else panic("a worth is a number")
+      if price > worth {
+        expect session.respond("help").contains("{word_for(asking)} ignores worth")
+      }
+    }
+
+    _ = session.respond("end")
+  }
+}
+
 test "the rules say when a price is worked out" {
   var session = Session(1)
   page = session.respond("rules")
