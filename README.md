@@ -53,7 +53,7 @@ A rival's **reach** is the most that they could have in hand on any of those tur
 A lot's **guard price**, in the tables' `Guard` column, is one more than the greatest reach, or 0 if there's none or it's negative. For a lot that's sure to be washed, only this tide's turns count. **A guard price is no promise,** since rivals can raise coins by their own moves: one may buy from another, or post less and save tax.
 
 Wherever `buy`, `build` or `post` takes a price, you may also type:
-- `guard`, for the lot's guard price.
+- `guard`, for the lot's guard price. **Unlike a percentage, `guard` ignores worth,** so its tax can exceed a lot's rent.
 - `0%` to `100%`, for that share of its "Worth to you", rounded down, or its guard price if that's lower.
 
 A line's deals go from left to right, and each `guard` and percentage is worked out once they're all done. The reply gives each figure, and a number stays as you typed it. A lot that's named twice keeps the last price that went ahead. Nothing adjusts a price after its line, nor a lot that the line didn't name, so post your other lots again after you've paid a rival. In `post` alone, `all` stands for each of your lots, and mixes with named ones.

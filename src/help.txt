@@ -16,3 +16,4 @@ before your next turn (see the Next line), or 0% to 100% of a lot's worth to
 you, up to its guard price. With post, all is each of your lots:
 post all 70% D2 guard
 A guard price is no promise, since rivals can raise coins by their own moves.
+Unlike a percentage, guard ignores worth, so its tax can exceed a lot's rent.

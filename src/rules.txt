@@ -27,7 +27,8 @@ REACH     The Next line gives all that comes before your next turn. A rival's
 GUARD     A lot's guard price is one more than the greatest reach, or 0 if
           there's none or it's negative. If the lot is sure to be washed, only
           this tide's turns count. A guard price is no promise, since rivals
-          can raise coins by their own moves.
+          can raise coins by their own moves. Unlike a percentage, guard ignores
+          worth, so its tax can exceed a lot's rent.
 NAMING    For a price, you may type guard, or 0% to 100% for that share of the
           lot's worth to you, rounded down, or its guard price if that's lower.
           Each is worked out once all of the line's deals are done. Nothing
