@@ -3,7 +3,7 @@ import ./helpers { at, finish_tide, opening_market, pass }
 test "fortunes are ranked, and the greatest wins" {
   var market = opening_market()
   _ = market.buy(at("D2"), 50)
-  expect verdict(market) == "Moss and Vera and Gull share the win."
+  expect verdict(market) == "Moss, Vera and Gull share the win."
   pass(edit market)
   _ = market.buy(at("D2"), 1)
   expect verdict(market) == "You win!"

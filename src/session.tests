@@ -264,6 +264,16 @@ fn after_ends(seed: Int, count: Int) -> Session {
   session
 }
 
+test "a shared win lists its winners in plain English" {
+  (seed, verdict) = each(
+    (198382, "Moss, Vera and Gull share the win."),
+    (47558, "You, Vera and Gull share the win."),
+    (55, "Vera and Gull share the win."),
+  )
+  var session = after_ends(seed, 11)
+  expect session.respond("end").ends_with("\n{verdict}")
+}
+
 // The reply to some actions, without the status line.
 fn Session.outcome_of(edit self, line: Str) -> Text {
   (outcome, _) = @respond(line).cut_text("\n{status(@game.market)}")
