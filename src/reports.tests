@@ -16,6 +16,28 @@ test "fortunes are ranked, and the greatest wins" {
     """
 }
 
+test "the verdict reads well whoever wins" {
+  wins = [each(true, false), each(true, false), each(true, false), each(true, false)]
+  if not wins.has(true) { return }
+
+  // A new lot costs more than it adds to a fortune, so those who buy one lose.
+  var market = opening_market(), winners = List<Str>()
+  for seat, name in ["B2", "C2", "D2", "E2"] {
+    if wins[seat] { winners.push(market.mover().title) } else { _ = market.buy(at(name), 1) }
+    if seat < 3 { pass(edit market) }
+  }
+
+  expected: Text = match winners {
+    ["You"] => "You win!"
+    [a] => "{a} wins."
+    [a, b] => "{a} and {b} share the win."
+    [a, b, c] => "{a}, {b} and {c} share the win."
+    else => "You, Moss, Vera and Gull share the win."
+  }
+
+  expect verdict(market) == expected
+}
+
 test "a rival can win alone" {
   var market = opening_market()
   pass(edit market)
