@@ -83,7 +83,7 @@ fn describe_reckoning(reckoning: Reckoning) -> Text {
     lines.push("The turtle basks in the sun.")
   } else {
     lines.push(
-      "The turtle rises, and {reckoning.surfaced.map(plate => name_of(plate)).join(" and ")} come up for sale."
+      "The turtle rises, and {list_in_words(reckoning.surfaced.map(plate => name_of(plate)))} come up for sale."
     )
   }
 
@@ -105,6 +105,20 @@ fn describe_loss(plate: Plate, lot: Lot) -> Text {
   } else {
     "{name_of(plate)} with its {lot.building.name}"
   }
+}
+
+// As in "Moss, Vera and Gull".
+pub fn list_in_words(names: [Str]) -> Text {
+  var list = ""
+  for at, name in names {
+    if at > 0 {
+      list.add(if at == names.size - 1 { " and " } else { ", " })
+    }
+
+    list.add(name)
+  }
+
+  list
 }
 
 pub fn wrap(text: Str) -> List<Text> {

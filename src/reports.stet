@@ -137,6 +137,6 @@ pub fn verdict(market: Market) -> Text {
   match market.winners() {
     [:you] => "You win!"
     [rival] => "{rival.title} wins."
-    winners => "{winners.map(winner => winner.title).join(" and ")} share the win."
+    winners => "{narration.list_in_words(winners.map(winner => winner.title))} share the win."
   }
 }
