@@ -1,8 +1,5 @@
 # Notes
 
-## Open question
-- Should `undo` reach back past `end`? The ticket doesn't say. It doesn't for now, since I could then see a dive or a rival's purchase, go back and price against it, which would break rules 3 and 4 and let me refuse a sale.
-
 ## Rules that must always hold
 1. On my turn I can buy any lot that isn't mine, if I have the coins. I pay exactly its posted price, and its owner gets all of that.
 2. A lot has at most one owner, and nobody else can price it or build on it.

@@ -26,6 +26,8 @@ Watch your rivals' coins. A low price is safe for as long as nobody can pay it. 
 
 After the last tide you get the whole sales record, the map and the final fortunes.
 
+The seed gives away the dives, so it's only printed afterward. That secret has a limit: a new game has one of a billion seeds, and searching them all narrows down the dives from the first map. The rivals do no such search.
+
 ### Taking back a slip
 
 `undo` takes back your latest line that went ahead, all of it at once, and costs nothing. Type it again for the line before. The game goes on as if you had never typed them, so you can try a deal just to see your guard prices. A purchase that's taken back was never a sale, and leaves the record.
@@ -96,7 +98,7 @@ The proofs cover what an action does once it reaches the rules, and the prices t
 - After `end` there's nothing to undo. No `undo` changes the turn or the signal, or cancels a rival's purchase.
 
 **The turtle's secret**
-- The rivals see only the market: the shell, lots, purses, sales, turn and signal. It's set up from the shell alone. That the shell is no clue to the dives is only tested.
+- The rivals see only the market: the shell, lots, purses, sales, turn and signal. It's set up from the shell alone. That the shell is no clue to the dives, short of searching the seeds, is only tested.
 - In two games that differ only in their turtles, the rivals make the same moves until the tide ends. If both turtles then make the same secret choice of depth and give the same signal, the games stay the same up to your next turn.
 - You're given the same signal that the rivals act on. It stands for a whole tide, in which everyone has a turn.
 - A look at the game, including `threats` and `lots`, is made from the market alone. So are guard prices and percentages.
@@ -111,7 +113,7 @@ The proofs cover what an action does once it reaches the rules, and the prices t
 - The `Next:` line, and the reaches and lots that `threats` lists. In wild positions, the reaches and lots are compared with what idle rivals really have and can buy.
 - The exact figure for a percentage, and that `guard`, a percentage and `all` give the same replies and the same game as typing those lots and numbers.
 - Which plates adjoin, the order of turns, which plates surface and the harbor's opening price.
-- How often the turtle dives and how deep, and that each tide gets the move that was drawn for it. Also that the shell is no clue to when dives come, that neither it, the signal nor the last dive says whether one will go deeper, and that the seed isn't printed early.
+- How often the turtle dives and how deep, and that each tide gets the move that was drawn for it. Also that no plate's height is a clue to when dives come, that neither a height, the signal nor the last dive says whether one will go deeper, and that the seed isn't printed early.
 - That each seed draws its own turtle: 6,000 seeds give more than 1,000 different lists of dives.
 - The rivals' judgment: that they take any lot that they can pay for and value at more than a fifth over its price, that `rules` describes each of them truly, and that each of them and a careful player all win a fair share of games.
 - That Moss's last prices drop no further than they should, that no other turn's do, and that the drops change no sale, and neither your fortune nor Gull's.

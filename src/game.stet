@@ -17,7 +17,7 @@ pub fn Game.new(seed: Int) -> Game {
   // The market starts with nothing in it but the shell, so nothing of the turtle's.
   claim identical(result.market, Market(result.market.heights))
 
-  // With separate streams, the shell that everyone sees is no clue to the dives.
+  // With separate streams, the shell is no clue to the dives, short of searching the seeds.
   var shell_rng = random.stream(seed, 0), turtle_rng = random.stream(seed, 1)
   Game { market: Market(shell.random_heights(edit shell_rng)), turtle: Turtle.new(edit turtle_rng) }
 }
