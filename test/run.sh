@@ -42,6 +42,16 @@ test "$(grep -c '^You posted [CD]2 at 29$' out)" = 40000
 test "$(grep -c '^You posted D2 at 61$' out)" = 20000
 test "$(grep -c ' can afford C2\.$' out)" = 3
 
+# However long a line is, its first price allows for its last deal.
+{
+  printf 'end\nbuy C1 guard'
+  yes ' A1 70%' | head -n 100000 | tr -d '\n'
+  printf ' D1 9999\n'
+} | "$PROGRAM" --seed 1 > out
+grep -q '^You bought C1 from Vera for 27, and posted it at 68$' out
+test "$(grep -c '^A1 is still underwater\.$' out)" = 100000
+test "$(grep -c '^Warning: as things stand, you could end this tide 990 in debt\.$' out)" = 1
+
 # A very long last turn is taken back line by line, and leaves no mark on the ending.
 {
   yes end | head -n 11
