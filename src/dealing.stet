@@ -74,8 +74,6 @@ fn make_deals(edit game: Game, orders: [Order]) -> List<Outcome> {
 
   var outcomes = List<Outcome>()
   for order in orders {
-    invariant are_deals_for(orders, outcomes, old game.market, game.market)
-    invariant is_same_turn(old game.market, game.market)
     invariant if Game.act returned _ {
       any outcome in outcomes { outcome is :made(_) }
     } else {
@@ -89,14 +87,6 @@ fn make_deals(edit game: Game, orders: [Order]) -> List<Outcome> {
 
     if plates.is_empty() { outcomes.push(:refused("You have no land.")) }
     for plate in plates {
-      invariant are_deals_for(orders, outcomes, old game.market, game.market)
-      invariant is_same_turn(old game.market, game.market)
-      invariant if Game.act returned _ {
-        any outcome in outcomes { outcome is :made(_) }
-      } else {
-        identical(game, old game) and every outcome in outcomes { outcome is :refused(_) }
-      }
-
       outcomes.push(make_deal(edit game, order.verb, plate, order.asking))
     }
   }

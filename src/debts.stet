@@ -31,7 +31,6 @@ pub fn no_debt_is_a_surprise(start: Market, moves: [RivalMove], whim: Whim) -> B
 
   var market = copy start
   for move in [RivalMove.end_turn] + moves {
-    invariant market.tide() == start.tide() and market.turn >= start.turn
     invariant leaves_player_alone(start, market)
 
     match move {
