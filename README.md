@@ -89,7 +89,7 @@ The proofs cover what an action does once it reaches the rules, and the prices t
 **Guard prices**
 - If no rival buys, builds or changes a price before your next turn, none of them can afford a lot of yours at its guard price until then, however deep the dive. Some rival nearly always does one of those, and then nothing is promised.
 - With the rivals idle like that, one of them could afford any lower price, unless a dive goes to the deeper of its two depths.
-- Once a line is done, each lot has the price that its last deal to go ahead asked for. For `guard`, that's the guard price that the lot has after the whole line, and a percentage is never above that. Either is refused exactly when a number would be.
+- Once a line is done, each lot has the price that its last deal to go ahead asked for. For `guard`, that's the guard price that the lot has after the whole line, and a percentage is never above that. Either is refused exactly when a number would be. That the deals keep the order that you typed, and so which is last, is only tested.
 - A line changes no lot that it didn't name.
 
 **Undo**

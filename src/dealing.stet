@@ -98,7 +98,9 @@ fn make_deals(edit game: Game, orders: [Order]) -> List<Outcome> {
 spec fn are_deals_for(orders: [Order], outcomes: [Outcome], before: Market, after: Market) -> Bool {
   are_ordered = every outcome in outcomes {
     if outcome is :made(deal) {
-      any order in orders { order.names(deal.plate) and order.asking == deal.asking }
+      any order in orders {
+        order.verb == deal.verb and order.names(deal.plate) and order.asking == deal.asking
+      }
     }
   }
 
