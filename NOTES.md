@@ -1,5 +1,8 @@
 # Notes
 
+## Open question
+- Should `help` also say that a high percentage can cost more than a lot's rent? Its last line may be read as saying that only `guard` can, but with seed 1, `buy D2 100% C2 100%` has tax 9 on rent 8.
+
 ## Rules that must always hold
 1. On my turn I can buy any lot that isn't mine, if I have the coins. I pay exactly its posted price, and its owner gets all of that.
 2. A lot has at most one owner, and nobody else can price it or build on it.
