@@ -56,7 +56,7 @@ A lot's **guard price**, in the tables' `Guard` column, is one more than the gre
 
 Wherever `buy`, `build` or `post` takes a price, you may also type:
 - `guard`, for the lot's guard price. **Unlike a percentage, `guard` ignores worth,** so its tax can exceed a lot's rent.
-- `0%` to `100%`, for that share of its "Worth to you", rounded down, or its guard price if that's lower.
+- `0%` to `100%`, for that share of its "Worth to you", rounded down, or its guard price if that's lower. A high percentage's tax can also exceed a lot's rent.
 
 A line's deals go from left to right, and each `guard` and percentage is worked out once they're all done. The reply gives each figure, and a number stays as you typed it. A lot that's named twice keeps the last price that went ahead. Nothing adjusts a price after its line, nor a lot that the line didn't name, so post your other lots again after you've paid a rival. In `post` alone, `all` stands for each of your lots, and mixes with named ones.
 
