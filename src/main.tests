@@ -23,6 +23,30 @@ test "the seed isn't printed until the last line" with scenarios {
   })
 }
 
+test "a negative seed is printed as it was given, even with no input" with scenarios {
+  scenarios.run(main, autostart: false, () => {
+    output = run_command("--seed -5", input: "").stdout
+    expect output.ends_with("\nTo meet this turtle again, use --seed -5.\n")
+  })
+}
+
+test "the end of the input is the same as quit, however its lines end" with scenarios {
+  scenarios.run(main, autostart: false, () => {
+    output = output_of("buy D2 30\r\nend")
+    expect output == output_of("buy D2 30\nend\nquit\nbuy C3 5\n")
+    expect output.ends_with("""
+      You swim for shore in tide 2.
+            Lots  Coins  Land  Fortune
+      Gull     2     16    40       56
+      Moss     2     15    40       55
+      Vera     2     15    40       55
+      You      1     36    15       51
+      To meet this turtle again, use --seed 1.
+
+      """)
+  })
+}
+
 test "a refusal stops neither the line nor the game, and a mistyped line does nothing"
     with scenarios {
   scenarios.run(main, autostart: false, () => {

@@ -360,6 +360,21 @@ test "a percentage counts the new building, and a bad price spoils its whole lin
   expect session.prices_of("D2") == "35, guard 61"
 }
 
+test "a high percentage's tax can exceed the rent" {
+  var session = Session(1)
+  expect session.respond("buy D2 100% C2 100%") == """
+    You bought D2 from the harbor for 24, and posted it at 42
+    You bought C2 from the harbor for 24, and posted it at 42
+    Tide 1: coins 12, rent 8, tax 9. Your move?
+    """
+}
+
+test "a price or a percentage may begin with zeros" {
+  var session = Session(1)
+  expect session.outcome_of("buy D2 007").ends_with("and posted it at 7")
+  expect session.outcome_of("post D2 070%") == "You posted D2 at 17"
+}
+
 test "a lot that's sure to be washed needs no guarding by the tide's last mover" {
   var session = after_ends(1, 5)
   expect session.outcome_of("buy A1 guard G1 guard").count("You bought") == 2
@@ -748,6 +763,50 @@ test "a warning doesn't count the rent of a lot at risk, even if the dive will s
   expect session.respond("post C1 420")
     == "You posted C1 at 420\nTide 9: coins 42, rent 6, tax 42. A DIVE IS COMING. Your move?"
   expect session.respond("end").contains("\nRent: You 6,")
+}
+
+test "a rival's purchase can leave a debt that had no warning" {
+  var session = Session(1)
+  reply = session.respond("buy D2 200 C2 0")
+  expect debt_notice_in(reply) is none
+  expect reply.ends_with("\nTide 1: coins 12, rent 8, tax 20. Your move?")
+
+  screen = session.respond("end")
+  expect screen.lines().has("** Moss bought C2 from you for 0, and posted it at 42")
+  expect screen.ends_with("\n{debt_warning(22)}\nTide 2: coins -5, rent 3, tax 20. Your move?")
+}
+
+test "a debtor can post less, and recover" {
+  var session = after_lines(1, ["buy D2 391", "end"])
+  expect session.respond("post D2 20")
+    == "You posted D2 at 20\nTide 2: coins -1, rent 3, tax 2. Your move?"
+  expect session.outcome_of("build D2 20") == "That costs 20, and you have -1."
+
+  screen = session.respond("end")
+  expect debt_notice_in(screen) is none
+  expect screen.ends_with("\nTide 3: coins 0, rent 3, tax 2. Your move?")
+}
+
+test "a debtor can't take a free lot" {
+  var session = after_lines(1, ["buy D2 9999"])
+  for _ in 0..9 { _ = session.respond("end") }
+  expect session.respond("buy A1 0") == """
+    That costs 0, and you have -8937.
+    {debt_warning(9934)}
+    Tide 10: coins -8937, rent 3, tax 1000. A DIVE IS COMING. Your move?
+    """
+}
+
+test "a look at the game or a mistyped line has no warning, and no status line" {
+  var session = after_lines(1, ["buy D2 9999"])
+  expect session.respond("fortunes") == """
+          Lots  Coins  Land  Fortune
+    Moss     0     60     0       60
+    Vera     0     60     0       60
+    Gull     0     60     0       60
+    You      1     36    15       51
+    """
+  expect session.respond("swim") == "That isn't a command. Type help for the list."
 }
 
 // What a reply says of debt. Its only place is just above the status line.
