@@ -1,8 +1,6 @@
-import ./helpers { is_closing_turn }
+import ./helpers { careful_plan, is_closing_turn }
 import ./market { Lot, Player, Reckoning, Sale, Signal }
-import ./rivals { Temperament }
 import ./shell { Heights, Plate }
-import ./valuation { Outlook }
 
 data Deed { owner: Player, price: Int, times_built: Int }
 
@@ -189,12 +187,11 @@ test "each seed draws its own turtle, so the dives can't be learned by heart" {
 }
 
 test "a careful player often wins, as does each rival, and lots change hands" {
-  careful = Temperament { outlook: Outlook {}, margin_percent: 25, asking_percent: 65 }
   var wins = [0; 4], forced_sales = 0
   for seed in 0..100 {
     var game = Game(seed)
     while not game.market.is_over() {
-      for action in careful.plan(game.market) { _ = game.act(action) }
+      for action in careful_plan(game.market) { _ = game.act(action) }
       _ = game.end_turn()
     }
 

@@ -1,7 +1,9 @@
-// A fixed shell for tests, and games of wild play.
+// What many tests share: a fixed shell, ways to pass turns, a careful player and wild games.
 import random
 import ./market { Action, Market, Player, Price, Reckoning, Signal, Verb, Whim }
+import ./rivals { Temperament }
 import ./shell { Heights, Plate }
+import ./valuation { Outlook }
 
 // B2 C2 D2 E2 have height 4, C3 D1 D3 E3 F2 have 3, B1 B3 C1 C4 F1 F3 have 2 and the rest have 1.
 const heights: Heights = [1, 1, 2, 4, 2, 2, 4, 3, 2, 3, 4, 3, 1, 4, 3, 1, 2, 3, 2, 1, 1]
@@ -14,6 +16,10 @@ pub fn names(plates: [Plate]) -> Text { plates.map(plate => shell.name_of(plate)
 
 pub fn pass(edit market: Market) {
   _ = market.end_turn(Whim { goes_deeper: false, next_signal: :rise })
+}
+
+pub fn wait_for(edit market: Market, player: Player) {
+  while market.mover() != player { pass(edit market) }
 }
 
 pub fn finish_tide(
@@ -37,9 +43,14 @@ pub fn risen_market(signal: Signal) -> Market {
   market
 }
 
+// The turn of a careful player, who thinks like a rival but has no bias.
+pub fn careful_plan(market: Market) -> List<Action> {
+  Temperament { outlook: Outlook {}, margin_percent: 25, asking_percent: 65 }.plan(market)
+}
+
 // Returns the market as each turn begins, in a game where everyone plays wildly. That reaches
 // positions that sensible play doesn't, such as free lots and deep debts all round.
-pub fn wild_game(seed: Int) -> List<Market> {
+fn wild_game(seed: Int) -> List<Market> {
   var rng = random.new(seed), positions = List<Market>()
   var market = Market(shell.random_heights(edit rng))
   top_price = [3, 15, 60, 9999][rng.below(4)]
@@ -57,4 +68,12 @@ pub fn wild_game(seed: Int) -> List<Market> {
   }
 
   positions
+}
+
+pub fn players_wild_turns(seed: Int) -> List<Market> {
+  wild_game(seed).filter(market => market.mover() == :you)
+}
+
+pub fn rivals_wild_turns(seed: Int) -> List<Market> {
+  wild_game(seed).filter(market => market.mover() != :you)
 }

@@ -1,4 +1,4 @@
-import ./helpers { at, finish_tide, names, opening_market, pass, risen_market }
+import ./helpers { at, finish_tide, names, opening_market, pass, risen_market, wait_for }
 
 fn wealthy(market: Market) -> Market { Market { ..market, purses: [80; 4] } }
 
@@ -141,7 +141,7 @@ test "a tax that can't be paid is a debt, and a debtor can't buy" {
   _ = market.buy(at("D2"), max_price)
   _ = finish_tide(edit market)
   expect market.coins(:you) == 36 - 1000 + 3
-  while market.mover() != :you { pass(edit market) }
+  wait_for(edit market, :you)
   expect market.buy(at("C2"), 1) fails :too_costly(18)
 }
 

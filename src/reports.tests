@@ -1,4 +1,4 @@
-import ./helpers { at, finish_tide, opening_market, pass }
+import ./helpers { at, finish_tide, opening_market, pass, wait_for }
 
 test "fortunes are ranked, and the greatest wins" {
   var market = opening_market()
@@ -98,7 +98,7 @@ test "a long list of lots in reach is split to fit the terminal" {
     }
 
     _ = finish_tide(edit market)
-    while market.mover() != :you { pass(edit market) }
+    wait_for(edit market, :you)
   }
 
   expect lots_in_reach(market) == """

@@ -1,11 +1,18 @@
-import ./helpers { at, finish_tide, is_closing_turn, opening_market, pass, risen_market, wild_game }
+import ./helpers {
+  at, finish_tide, is_closing_turn, opening_market, pass, risen_market, rivals_wild_turns, wait_for,
+}
 import ./market { Signal }
 
 const rules: [u8] = embed "rules.txt"
 
-fn movers_plan(market: Market) -> List<Action> {
-  temperament = temperament_of(market.mover()) else panic("it isn't a rival's turn")
-  temperament.plan(market)
+fn temperament(rival: Player) -> Temperament { temperament_of(rival) else panic("it's a rival") }
+
+fn movers_plan(market: Market) -> List<Action> { temperament(market.mover()).plan(market) }
+
+fn after_plan(position: Market) -> Market {
+  var market = copy position
+  for action in movers_plan(position) { market.act(action) }
+  market
 }
 
 fn buys(plan: [Action], name: Str) -> Bool {
@@ -17,7 +24,7 @@ test "each rival pounces on an underpriced lot, and leaves an overpriced one" {
   (price, is_bought) = each((0, true), (12, true), (40, false))
   var market = opening_market()
   _ = market.buy(at("D2"), Price(price))
-  while market.mover() != rival { pass(edit market) }
+  wait_for(edit market, rival)
   expect buys(movers_plan(market), "D2") == is_bought
 }
 
@@ -27,8 +34,7 @@ test "a rival pays more for a lot that adjoins their own" {
   _ = market.buy(at("D2"), 30)
   pass(edit market)
   _ = market.buy(at(home), 30)
-  moss = temperament_of(:moss) else panic("Moss is a rival")
-  deal = moss.deal_at(market, at("D2")) else panic("D2 is for sale")
+  deal = temperament(:moss).deal_at(market, at("D2")) else panic("D2 is for sale")
   expect (deal.gain > deal.cost) == is_bought
 }
 
@@ -45,7 +51,7 @@ test "a rival pays no tax on a doomed lot" {
   owner = market.mover()
   _ = market.buy(at("A1"), 30)
   _ = finish_tide(edit market, :deep_dive)
-  while market.mover() != owner { pass(edit market) }
+  wait_for(edit market, owner)
   expect movers_plan(market).has(Action { verb: :post, plate: at("A1"), price: 0 })
 }
 
@@ -79,17 +85,11 @@ test "a lot that's sold to a rival costs at least a tenth more to buy straight b
   }
 }
 
-fn wild_positions(seed: Int) -> List<Market> {
-  wild_game(seed).filter(market => market.mover() != :you)
-}
-
 test "in any position, a rival's plan is legal and leaves no bargain that they could pay for" (
   seed: u32,
 ) {
-  for position in wild_positions(seed) {
-    var market = copy position
-    for action in movers_plan(position) { market.act(action) }
-
+  for position in rivals_wild_turns(seed) {
+    market = after_plan(position)
     rival = market.mover()
     for plate in shell.plates {
       lot = market.lots[plate] else continue
@@ -105,12 +105,10 @@ test "in any position, a rival's plan is legal and leaves no bargain that they c
 // A calm tide 7, in which the rival is to move and owns just these lots.
 fn market_of(rival: Player, homes: [Str]) -> Market {
   var market = risen_market(:rise)
-  while market.mover() != rival { pass(edit market) }
+  wait_for(edit market, rival)
   for name in homes { _ = market.buy(at(name), 30) }
   market
 }
-
-fn temperament(rival: Player) -> Temperament { temperament_of(rival) else panic("it's a rival") }
 
 // The price at which the lot would earn the rival just their margin.
 fn top_bid(rival: Player, name: Str, homes: [Str] = []) -> F64 {
@@ -154,12 +152,6 @@ test "the rules are right about Gull" {
   expect top_bid(:gull, "A1") > fair_worth(:gull, "A1")
 }
 
-fn after_plan(position: Market) -> Market {
-  var market = copy position
-  for action in movers_plan(position) { market.act(action) }
-  market
-}
-
 // The price that the mover would end their turn with on each of their lots, if they dropped none.
 fn usual_prices(position: Market) -> Map<Plate, Int> {
   var market = copy position, spent = [0; shell.plate_count]
@@ -179,7 +171,7 @@ fn usual_prices(position: Market) -> Map<Plate, Int> {
 test "in any position, only Moss and Vera drop their prices, and only in the last tide" (
   seed: u32,
 ) {
-  for position in wild_positions(seed) {
+  for position in rivals_wild_turns(seed) {
     market = after_plan(position)
     for plate, usual in usual_prices(position) {
       expected = match (market.tide(), market.mover()) {
@@ -202,7 +194,7 @@ test "in any position, only Moss and Vera drop their prices, and only in the las
 test "in any position, dropping the last prices changes nothing but Moss's and Vera's tax" (
   seed: u32,
 ) {
-  position = wild_positions(seed).last_where(market => market.mover() == :moss)
+  position = rivals_wild_turns(seed).last_where(market => market.mover() == :moss)
     else panic("Moss has a last turn")
   var market = copy position, undropped = copy position
   while not market.is_over() {

@@ -1,14 +1,16 @@
-import ./helpers { finish_tide, wild_game }
+import ./helpers { careful_plan, finish_tide, players_wild_turns }
 import ./market { Action, Player, Verb }
 import ./pricing { Asking, Percent }
-import ./rivals { Temperament }
 import ./shell { Plate, name_of }
 import ./threats
 import ./valuation { Outlook }
 
-const careful = Temperament { outlook: Outlook {}, margin_percent: 25, asking_percent: 65 }
-
 fn typed(action: Action) -> Text { "{action.verb.name} {name_of(action.plate)} {action.price}" }
+
+// Types the careful player's actions, a line for each, and returns the replies.
+fn play_carefully(edit session: Session) -> List<Text> {
+  careful_plan(session.game.market).map(action => session.respond(typed(action)))
+}
 
 // The words of each row of a table, without its heading.
 fn rows(table_text: Str) -> List<List<Text>> {
@@ -99,7 +101,7 @@ fn expect_true_tables(edit session: Session, market: Market) {
 test "a typed game is played as typed, and shown as it is" (seed: u32, stray_moves: [Action?; 12]) {
   var session = Session(seed), game = Game(seed)
   for stray_move in stray_moves {
-    var actions = careful.plan(game.market)
+    var actions = careful_plan(game.market)
     if stray_move is some(action) { actions.push(action) }
     for action in actions {
       reply = session.respond(typed(action))
@@ -135,18 +137,17 @@ fn row_for(line: Str, tide: Int) -> Text? {
 }
 
 test "a game ends with a record of every sale that was announced" (seed: u32) {
-  var session = Session(seed), announced = List<Text>(), tide = 1, reply = ""
+  var session = Session(seed), announced = List<Text>(), tide = 1, screen = ""
   while not session.is_over() {
-    for command in careful.plan(session.game.market).map(action => typed(action)) + ["end"] {
-      reply = session.respond(command)
-      for line in reply.lines() {
-        if line.starts_with("=== Tide ") { tide += 1 }
-        if row_for(line, tide) is some(row) { announced.push(row) }
-      }
+    replies = play_carefully(edit session)
+    screen = session.respond("end")
+    for line in (replies + [screen]).join("\n").lines() {
+      if line.starts_with("=== Tide ") { tide += 1 }
+      if row_for(line, tide) is some(row) { announced.push(row) }
     }
   }
 
-  (_, record) = reply.cut_text("Tide  Lot  Seller  Buyer  Price")
+  (_, record) = screen.cut_text("Tide  Lot  Seller  Buyer  Price")
   (table_text, _) = (record else "\n").cut_text("\n\n")
   expect not announced.is_empty()
   expect rows(table_text).map(row => row.join(" ")) == announced
@@ -155,7 +156,7 @@ test "a game ends with a record of every sale that was announced" (seed: u32) {
 test "every line of a game fits in 80 columns" (seed: u32, stray_moves: [Action?; 12]) {
   var session = Session(seed), replies: List<Text> = [session.greeting()]
   for stray_move in stray_moves {
-    for action in careful.plan(session.game.market) { replies.push(session.respond(typed(action))) }
+    replies.append(play_carefully(edit session))
     if stray_move is some(action) { replies.push(session.respond(typed(action))) }
     for view in View.all { replies.push(session.respond(view.name)) }
     replies.push(session.respond("end"))
@@ -225,7 +226,7 @@ test "help warns of any way to have a price worked out that can exceed the lot's
   if asking is :exactly(_) { return }
   var session = Session(seed)
   while not session.is_over() {
-    for action in careful.plan(session.game.market) { _ = session.respond(typed(action)) }
+    _ = play_carefully(edit session)
     _ = session.respond("post all {word_for(asking)}")
     for row in rows(session.respond("lots")).filter(row => row[2] == "You") {
       price = row[6].to_int() else panic("a price is a number")
@@ -497,7 +498,7 @@ test "guard and a percentage do just what typing their numbers would" (
 ) {
   var session = Session(seed), count = 0
   while not session.is_over() {
-    plan = careful.plan(session.game.market)
+    plan = careful_plan(session.game.market)
     for verb in Verb.all {
       var line = "{verb.name}", lots = List<(Text, Asking)>()
       for plate in plan.filter(action => action.verb == verb).map(action => action.plate)
@@ -550,7 +551,7 @@ test "each price of a line is the one that lots gives once all of its deals are 
 test "all does just what naming each lot in the table would" (seed: u32, askings: [Asking; 12]) {
   var session = Session(seed)
   for asking in askings {
-    for action in careful.plan(session.game.market) { _ = session.respond(typed(action)) }
+    _ = play_carefully(edit session)
     lots = rows(session.respond("lots")).filter(row => row[2] == "You")
     named = lots.map(row => (row[0], asking))
     session.expect_same_by_hand("post all {word_for(asking)}", :post, named)
@@ -651,7 +652,7 @@ type Keying =
 fn line_for(keying: Keying, market: Market) -> Text {
   match keying {
     :undo => "undo"
-    :careful => careful.plan(market).first().map(action => typed(action)) else ""
+    :careful => careful_plan(market).first().map(action => typed(action)) else ""
     :orders(verb, lots) => {
       pairs = lots.map(((plate, asking)) => "{name_of(plate)} {word_for(asking)}")
       "{verb.name} {pairs.join(" ")}"
@@ -829,7 +830,7 @@ fn debt_notice_due(market: Market) -> Text? {
 }
 
 test "in any position, the player is told of just the debt that the tide could leave" (seed: u32) {
-  for market in wild_game(seed).filter(market => market.mover() == :you) {
+  for market in players_wild_turns(seed) {
     expect debt_notice_in(status(market)) == debt_notice_due(market)
   }
 }
@@ -837,7 +838,7 @@ test "in any position, the player is told of just the debt that the tide could l
 test "in any position, only a player who could still buy is told to look for a bargain" (
   seed: u32,
 ) {
-  for market in wild_game(seed).filter(market => market.mover() == :you) {
+  for market in players_wild_turns(seed) {
     screen = turn_screen(market)
     is_landless = market.holdings(:you).is_empty()
     expect screen.contains("bargain") == (is_landless and has_a_future(market))
@@ -871,7 +872,7 @@ test "no tide ends in a debt that the player wasn't told of, unless a rival boug
 ) {
   var session = Session(seed)
   for share in shares {
-    for action in careful.plan(session.game.market) { _ = session.respond(typed(action)) }
+    _ = play_carefully(edit session)
 
     // The risk is run on the side, so that the player still has land in the next tide.
     var aside = copy session, notice: Text? = none

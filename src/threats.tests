@@ -1,4 +1,4 @@
-import ./helpers { at, finish_tide, opening_market, pass, wild_game }
+import ./helpers { at, finish_tide, opening_market, pass, players_wild_turns, wait_for }
 import ./market { Price, Signal, Whim }
 
 // The player's turn in this tide. Nobody has land, and so all have 60 coins.
@@ -10,10 +10,6 @@ fn turn_in(tide: Int, signal: Signal = :rise) -> Market {
 
   wait_for(edit market, :you)
   market
-}
-
-fn wait_for(edit market: Market, player: Player) {
-  while market.mover() != player { pass(edit market) }
 }
 
 test "a rival's reach is their coins, what the tide leaves them, or the larger" {
@@ -91,7 +87,7 @@ fn can_take(turn: Market, plate: Plate) -> Bool {
 test "in any position, no idle rival can buy at the guard price, and one could at a coin less" (
   seed: u32,
 ) {
-  for market in wild_game(seed).filter(market => market.mover() == :you) {
+  for market in players_wild_turns(seed) {
     turns = idle_turns(market)
     for rival in rivals {
       purses = turns.filter(turn => turn.mover() == rival).map(turn => turn.coins(rival))
@@ -109,7 +105,7 @@ test "in any position, no idle rival can buy at the guard price, and one could a
 test "in any position, the lots in a rival's reach are those that they could buy if all were idle" (
   seed: u32,
 ) {
-  for market in wild_game(seed).filter(market => market.mover() == :you) {
+  for market in players_wild_turns(seed) {
     turns = idle_turns(market)
     for rival in rivals {
       expect lots_in_reach(market, rival) == market.holdings(:you).filter(plate => {
