@@ -1,6 +1,7 @@
-import ./helpers { careful_plan, is_closing_turn }
+import ./helpers { careful_plan, is_closing_turn, is_near_half }
 import ./market { Lot, Player, Reckoning, Sale, Signal }
 import ./shell { Heights, Plate }
+import ./turtle { dives_of }
 
 data Deed { owner: Player, price: Int, times_built: Int }
 
@@ -122,23 +123,11 @@ test "each tide ends with the whim that was drawn for it" {
   }
 }
 
-fn is_near_half(outcomes: [Bool]) -> Bool {
-  45 * outcomes.size < 100 * outcomes.count(outcome => outcome) < 55 * outcomes.size
-}
-
 test "a dive has even odds of going deeper, whatever its signal or the shell" {
   games = List.filled_by(6000, seed => Game(seed))
+  dives = games.flat_map(game => dives_of(game.turtle))
   for signal in [Signal.shallow_dive, Signal.deep_dive] {
-    var outcomes = List<Bool>()
-    for game in games {
-      for tide in 2..=12 {
-        if game.turtle.whim_at_end_of(tide - 1).next_signal == signal {
-          outcomes.push(game.turtle.whim_at_end_of(tide).goes_deeper)
-        }
-      }
-    }
-
-    expect is_near_half(outcomes)
+    expect is_near_half(dives.filter(dive => dive.signal == signal).map(dive => dive.goes_deeper))
   }
 
   for plate in shell.plates {
@@ -151,39 +140,27 @@ test "a dive has even odds of going deeper, whatever its signal or the shell" {
   }
 }
 
-fn dives_in(games: [Game], tide: Int) -> Int {
-  games.count(game => game.turtle.whim_at_end_of(tide - 1).next_signal != :rise)
-}
+fn dive_tides(game: Game) -> List<Int> { dives_of(game.turtle).map(dive => dive.tide) }
 
 test "shells vary, and give no clue to when the dives will come" {
   games = List.filled_by(6000, seed => Game(seed))
   expect Set.of(games.map(game => game.market.heights)).size > 3000
   for plate in shell.plates {
     by_height = games.sorted_by(game => game.market.heights[plate])
+    when_low = by_height[..3000].flat_map(game => dive_tides(game))
+    when_high = by_height[3000..].flat_map(game => dive_tides(game))
     for tide in 4..=12 {
-      expect (dives_in(by_height[..3000], tide) - dives_in(by_height[3000..], tide)).abs() < 150
+      expect (
+        when_low.count(other => other == tide) - when_high.count(other => other == tide)
+      ).abs() < 150
     }
   }
 }
 
-data Dive { tide: Int, signal: Signal, goes_deeper: Bool }
-
-fn dives_of(seed: Int) -> List<Dive> {
-  game = Game(seed)
-  var dives = List<Dive>()
-  for tide in 2..=12 {
-    signal = game.turtle.whim_at_end_of(tide - 1).next_signal
-    goes_deeper = game.turtle.whim_at_end_of(tide).goes_deeper
-    if signal != :rise { dives.push(Dive { tide, signal, goes_deeper }) }
-  }
-
-  dives
-}
-
 test "each seed draws its own turtle, so the dives can't be learned by heart" {
-  expect Set.of(List.filled_by(6000, seed => dives_of(seed))).size > 1000
-  expect dives_of(1).map(dive => dive.tide) == [6, 10]
-  expect dives_of(1001).map(dive => dive.tide) == [9, 11]
+  expect Set.of(List.filled_by(6000, seed => dives_of(Game(seed).turtle))).size > 1000
+  expect dive_tides(Game(1)) == [6, 10]
+  expect dive_tides(Game(1001)) == [9, 11]
 }
 
 test "a careful player often wins, as does each rival, and lots change hands" {

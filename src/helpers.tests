@@ -77,3 +77,7 @@ pub fn players_wild_turns(seed: Int) -> List<Market> {
 pub fn rivals_wild_turns(seed: Int) -> List<Market> {
   wild_game(seed).filter(market => market.mover() != :you)
 }
+
+pub fn is_near_half(outcomes: [Bool]) -> Bool {
+  45 * outcomes.size < 100 * outcomes.count(outcome => outcome) < 55 * outcomes.size
+}

@@ -1,40 +1,57 @@
-// The signal in each tide, and then the one after the game.
-fn signals(seed: Int) -> List<Signal> {
+import ./helpers { is_near_half }
+
+pub data Dive { tide: Int, signal: Signal, goes_deeper: Bool }
+
+// A dive is in two whims: the one before its tide has the signal, and the one that ends its tide
+// has the depth.
+pub fn dives_of(turtle: Turtle) -> List<Dive> {
+  var dives = List<Dive>(), signal = Signal.rise
+  for tide in 1..=12 {
+    whim = turtle.whim_at_end_of(tide)
+    if signal != :rise {
+      dives.push(Dive { tide, signal, goes_deeper: whim.goes_deeper })
+    }
+
+    signal = whim.next_signal
+  }
+
+  dives
+}
+
+fn turtle_from(seed: Int) -> Turtle {
   var rng = random.new(seed)
-  turtle = Turtle.new(edit rng)
-  var shown: List<Signal> = [:rise]
-  for tide in 1..=12 { shown.push(turtle.whim_at_end_of(tide).next_signal) }
-  shown
+  Turtle.new(edit rng)
+}
+
+// All the dives of this many turtles.
+pub fn sample_dives(turtle_count: Size) -> List<Dive> {
+  List.filled_by(turtle_count, seed => turtle_from(seed)).flat_map(turtle => dives_of(turtle))
 }
 
 test "the turtle never dives in the first three tides, twice running or after the game" (
   seed: u32,
 ) {
-  shown = signals(seed)
-  expect shown[..3].all(signal => signal == :rise)
-  expect shown[12] == :rise
-  for at in 1..shown.size { expect shown[at] == :rise or shown[at - 1] == :rise }
+  turtle = turtle_from(seed)
+  dives = dives_of(turtle)
+  expect dives.all(dive => dive.tide > 3)
+  for at in 1..dives.size { expect dives[at].tide > dives[at - 1].tide + 1 }
+  expect turtle.whim_at_end_of(12).next_signal == :rise
 }
 
 test "a game has two or three dives on average, and a quarter are deep" {
-  shown = List.filled_by(1000, seed => signals(seed)).flat_map(game => game)
-  expect 2200 < shown.count(signal => signal != :rise) < 2400
-  expect 500 < shown.count(signal => signal == :deep_dive) < 650
+  dives = sample_dives(1000)
+  expect 2200 < dives.size < 2400
+  expect 500 < dives.count(dive => dive.signal == :deep_dive) < 650
 }
 
 test "how deep one dive went is no clue to the next" {
   var repeats = List<Bool>()
   for seed in 0..3000 {
-    var rng = random.new(seed), depths = List<Bool>()
-    turtle = Turtle.new(edit rng)
-    for tide in 2..=12 {
-      if turtle.whim_at_end_of(tide - 1).next_signal != :rise {
-        depths.push(turtle.whim_at_end_of(tide).goes_deeper)
-      }
+    dives = dives_of(turtle_from(seed))
+    for at in 1..dives.size {
+      repeats.push(dives[at].goes_deeper == dives[at - 1].goes_deeper)
     }
-
-    for at in 1..depths.size { repeats.push(depths[at] == depths[at - 1]) }
   }
 
-  expect 45 * repeats.size < 100 * repeats.count(is_same => is_same) < 55 * repeats.size
+  expect is_near_half(repeats)
 }

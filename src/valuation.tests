@@ -1,6 +1,5 @@
-import random
 import ./helpers { at, finish_tide, opening_market, risen_market }
-import ./turtle { Turtle }
+import ./turtle { sample_dives }
 
 fn bare_worth(market: Market, name: Str, outlook: Outlook = Outlook {}) -> Int {
   outlook.worth(market, :you, at(name), :bare)
@@ -41,18 +40,11 @@ test "a doomed lot is worth nothing, even beside a safe one" {
 }
 
 test "the usual flood odds are within two points of what turtles really do" {
-  var levels = List<Int>()
-  for seed in 0..3000 {
-    var rng = random.new(seed)
-    turtle = Turtle.new(edit rng)
-    for tide in first_dive_tide..=tide_count {
-      signal = turtle.whim_at_end_of(tide - 1).next_signal
-      levels.push(flood_level(signal, turtle.whim_at_end_of(tide).goes_deeper))
-    }
-  }
-
+  turtle_count = 3000
+  levels = sample_dives(turtle_count).map(dive => flood_level(dive.signal, dive.goes_deeper))
+  risky_tides = turtle_count * (tide_count - first_dive_tide + 1)
   for height in 1..=4 {
-    percent = 100.0 * F64(levels.count(level => height <= level)) / F64(levels.size)
+    percent = 100.0 * F64(levels.count(level => height <= level)) / F64(risky_tides)
     expect (percent - F64(usual_flood_percent(height))).abs() < 2.0
   }
 }
