@@ -1,10 +1,8 @@
 // Puts what happens into words.
-import unicode/wrapping
+import ./layout { list_in_words, per_player, terminal_width, wrap }
 import ./market { Action, Lot, Player, Reckoning, Refusal, Signal, tide_count }
 import ./shell { Plate, name_of }
 import ./turns { Event }
-
-const terminal_width = 80
 
 // A line this long still has room for one more price.
 const longest_open_line = terminal_width - ", A1 at 9999".size
@@ -105,28 +103,6 @@ fn describe_loss(plate: Plate, lot: Lot) -> Text {
   } else {
     "{name_of(plate)} with its {lot.building.name}"
   }
-}
-
-// As in "Moss, Vera and Gull".
-pub fn list_in_words(names: [Str]) -> Text {
-  var list = ""
-  for at, name in names {
-    if at > 0 {
-      list.add(if at == names.size - 1 { " and " } else { ", " })
-    }
-
-    list.add(name)
-  }
-
-  list
-}
-
-pub fn wrap(text: Str) -> List<Text> {
-  wrapping.at_spaces(text, F64(terminal_width), word => F64(word.size))
-}
-
-pub fn per_player(amounts: [Int]) -> Text {
-  Player.all.map(player => "{player.title} {amounts[Int(player)]}").join(", ")
 }
 
 pub table announcement(signal: Signal) -> Str {

@@ -1,8 +1,8 @@
 // The tables that the player can ask for.
 import unicode
 import ./debts
+import ./layout { list_in_words, wrap }
 import ./market { Market, Player, tide_count }
-import ./narration
 import ./shell { Plate }
 import ./threats
 import ./valuation { Outlook }
@@ -95,7 +95,7 @@ fn lots_in_reach(market: Market) -> Text {
   for rival in threats.rivals {
     names = threats.lots_in_reach(market, rival).map(plate => shell.name_of(plate))
     if not names.is_empty() {
-      lines.append(narration.wrap("{rival.title} can afford {names.join(", ")}."))
+      lines.append(wrap("{rival.title} can afford {names.join(", ")}."))
     }
   }
 
@@ -137,6 +137,6 @@ pub fn verdict(market: Market) -> Text {
   match market.winners() {
     [:you] => "You win!"
     [rival] => "{rival.title} wins."
-    winners => "{narration.list_in_words(winners.map(winner => winner.title))} share the win."
+    winners => "{list_in_words(winners.map(winner => winner.title))} share the win."
   }
 }

@@ -3,6 +3,7 @@ import ./commands { Order, View }
 import ./dealing { is_priced_as_ordered }
 import ./debts
 import ./game { Game }
+import ./layout
 import ./market { Action, Market }
 import ./narration { narrate }
 import ./reports
@@ -156,7 +157,7 @@ fn turn_screen(market: Market) -> Text {
 
     {reports.your_lots(market)}
     {reports.next_moves(market)}
-    Coins: {narration.per_player(market.purses)}
+    Coins: {layout.per_player(market.purses)}
     {status(market)}
     """
 }

@@ -1,16 +1,16 @@
 // Draws the shell, with each plate's height, owner, building and price.
 import unicode
+import ./layout { terminal_width }
 import ./market { Market }
 import ./shell { Plate }
 import ./valuation
 
 const outline: [u8] = embed "turtle_outline.txt"
-const width = 80
 
 pub const legend = "^ height    ~ underwater    ! will be washed    ? even odds of a wash"
 
 pub fn draw(market: Market) -> Text {
-  var canvas = outline.utf8_lossy().lines().map(line => line.pad_end(width).into_bytes())
+  var canvas = outline.utf8_lossy().lines().map(line => line.pad_end(terminal_width).into_bytes())
   for plate in shell.plates {
     left = 32 + 9 * shell.places[plate].x
     top = 6 + 2 * shell.places[plate].y
