@@ -6,6 +6,7 @@ import ./narration { narrate }
 import ./pricing { Asking, stands_as_asked }
 import ./rulebook { guard_due, is_allowed, is_outcome, own_price_is_ignored, rivals_purchases }
 import ./shell { Plate }
+import ./turns { Move }
 
 // An order that went ahead for one lot, and has yet to be priced. `lot` is as it was before.
 data Deal { verb: Verb, plate: Plate, asking: Asking, lot: Lot }
@@ -161,7 +162,7 @@ fn post_prices(edit game: Game, outcomes: [Outcome], edit done: List<Action>) ->
       :made(deal) => {
         action = Action { verb: deal.verb, plate: deal.plate, price: post_price(edit game, deal) }
         done.push(action)
-        reply.add("{narrate([:acted(:you, action, deal.lot)])}\n")
+        reply.add("{narrate([:acted(Move { player: :you, action, lot: deal.lot })])}\n")
       }
     }
   }

@@ -4,7 +4,7 @@ import ./fair_play
 import ./market { Action, Market, Whim, mover_at }
 import ./rulebook { is_allowed, is_outcome }
 import ./shell
-import ./turns { Event, reports_action }
+import ./turns { Event, Move, reports_action }
 import ./turtle { Turtle }
 
 pub type Game { pub readonly market: Market, turtle: Turtle }
@@ -22,7 +22,7 @@ pub fn Game.new(seed: Int) -> Game {
   Game { market: Market(shell.random_heights(edit shell_rng)), turtle: Turtle.new(edit turtle_rng) }
 }
 
-pub fn Game.act(edit self, action: Action) -> Event {
+pub fn Game.act(edit self, action: Action) -> Move {
   // Only the rules decide what comes of an action. The turtle has no say, and isn't changed.
   claim succeeds == is_allowed(old @market, action)
   claim if succeeds { is_outcome(old @market, action, @market) } else { @market == old @market }

@@ -17,7 +17,7 @@ type Auditor {
 
 fn Auditor.hear(edit self, event: Event) {
   match event {
-    :acted(player, action, lot) => @hear_action(player, action, lot)
+    :acted(move) => @hear_move(move)
     :tide_ended(reckoning) => @hear_reckoning(reckoning)
     :tide_began(_, signal) => {
       @tide += 1
@@ -44,7 +44,8 @@ fn Auditor.rent(self, plate: Plate, deed: Deed) -> Int {
   ([8, 6, 4, 3][@heights[plate] - 1] + adjoining) * (1 + deed.times_built)
 }
 
-fn Auditor.hear_action(edit self, player: Player, action: Action, lot: Lot) {
+fn Auditor.hear_move(edit self, move: Move) {
+  Move { player, action, lot } = move
   deed = @deeds.get(action.plate)
   var times_built = deed?.times_built else 0
   expect deed.map(held => (held.owner, held.price))
@@ -78,7 +79,7 @@ test "the books balance, whatever the player tries" (seed: u32, turns: List<List
     expect (game.market.tide(), game.market.mover()) == (tide, :you)
     if turns.get(tide - 1) is some(actions) {
       for action in actions {
-        auditor.hear(game.act(action) catch _ { continue })
+        auditor.hear_move(game.act(action) catch _ { continue })
       }
     }
 
@@ -190,7 +191,7 @@ test "a rival posts a lot at least a tenth above all that they spent on it that 
       for event in game.end_turn() {
         if event is :tide_ended(_) { spent = Map() }
         if event is :tide_began(next, _) { tide = next }
-        :acted(player, action, lot) = event else continue
+        :acted(Move { player, action, lot }) = event else continue
         edit outlay = spent.get_or_insert((player, action.plate), 0)
         if action.verb == :buy { outlay += lot.price }
         if action.verb == :build {

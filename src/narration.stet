@@ -2,7 +2,7 @@
 import ./layout { list_in_words, per_player, terminal_width, wrap }
 import ./market { Action, Lot, Player, Reckoning, Refusal, Signal, tide_count }
 import ./shell { Plate, name_of }
-import ./turns { Event }
+import ./turns { Event, Move }
 
 // A line this long still has room for one more price.
 const longest_open_line = terminal_width - ", A1 at 9999".size
@@ -11,7 +11,7 @@ const longest_open_line = terminal_width - ", A1 at 9999".size
 pub fn narrate(events: [Event]) -> Text {
   var lines = List<Text>(), last_poster: Player? = none
   for event in events {
-    if event is :acted(player, action, _)
+    if event is :acted(Move { player, action, .. })
         and action.verb == :post
         and player == last_poster
         and lines[lines.size - 1].size <= longest_open_line {
@@ -20,8 +20,8 @@ pub fn narrate(events: [Event]) -> Text {
       lines.push(describe(event))
     }
 
-    last_poster = if event is :acted(player, action, _) and action.verb == :post {
-      player
+    last_poster = if event is :acted(move) and move.action.verb == :post {
+      move.player
     } else {
       none
     }
@@ -32,13 +32,14 @@ pub fn narrate(events: [Event]) -> Text {
 
 fn describe(event: Event) -> Text {
   match event {
-    :acted(player, action, lot) => describe_action(player, action, lot)
+    :acted(move) => describe_move(move)
     :tide_ended(reckoning) => describe_reckoning(reckoning)
     :tide_began(tide, signal) => "\n=== Tide {tide} of {tide_count} ===\n{announcement(signal)}"
   }
 }
 
-fn describe_action(player: Player, action: Action, lot: Lot) -> Text {
+fn describe_move(move: Move) -> Text {
+  Move { player, action, lot } = move
   name = name_of(action.plate)
   match action.verb {
     :buy => {

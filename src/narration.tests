@@ -2,7 +2,7 @@ import ./helpers { at }
 import ./market { Price, Verb }
 
 fn acted(player: Player, verb: Verb, name: Str, price: Price, lot: Lot = Lot {}) -> Event {
-  :acted(player, Action { verb, plate: at(name), price }, lot)
+  :acted(Move { player, action: Action { verb, plate: at(name), price }, lot })
 }
 
 test "a forced sale of your lot stands out, and new prices share a line" {

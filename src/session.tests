@@ -105,8 +105,8 @@ test "a typed game is played as typed, and shown as it is" (seed: u32, stray_mov
     if stray_move is some(action) { actions.push(action) }
     for action in actions {
       reply = session.respond(typed(action))
-      event = game.act(action) catch _ { continue }
-      expect reply.starts_with("{narrate([event])}\n")
+      move = game.act(action) catch _ { continue }
+      expect reply.starts_with("{narrate([:acted(move)])}\n")
     }
 
     news = session.respond("end")
@@ -857,7 +857,7 @@ fn risky_line(market: Market, share: Percent) -> Text {
 fn would_end_in_debt(game: Game) -> Bool {
   var played = copy game
   for event in played.end_turn() {
-    if event is :acted(_, _, lot) and lot.owner == :you { return false }
+    if event is :acted(move) and move.lot.owner == :you { return false }
     if event is :tide_ended(reckoning) {
       return game.market.coins(:you) - reckoning.taxes[0] + reckoning.rents[0] < 0
     }

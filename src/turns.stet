@@ -4,26 +4,26 @@ import ./rivals
 import ./rulebook { is_allowed, is_closing, is_needlessly_high, is_outcome }
 import ./shell { Plate }
 
-// What to tell the player. `lot` is as it was before the action.
-pub type Event =
-  | acted(player: Player, action: Action, lot: Lot)
-  | tide_ended(Reckoning)
-  | tide_began(tide: Int, signal: Signal)
+// An action that went ahead. `lot` is as it was before.
+pub data Move { player: Player, action: Action, lot: Lot }
+
+// What to tell the player.
+pub type Event = acted(Move) | tide_ended(Reckoning) | tide_began(tide: Int, signal: Signal)
 
 // The player and the rivals all act through this.
-pub fn act(edit market: Market, action: Action) -> Event {
+pub fn act(edit market: Market, action: Action) -> Move {
   claim succeeds == is_allowed(old market, action)
   claim if succeeds { is_outcome(old market, action, market) } else { market == old market }
   claim if succeeds { reports_action(result, old market, action) }
 
   before = market.lots[action.plate]
   market.act(action)
-  :acted(market.mover(), action, before else panic("an action needs a lot"))
+  Move { player: market.mover(), action, lot: before else panic("an action needs a lot") }
 }
 
-// The event says who did what, and to which lot.
-pub spec fn reports_action(event: Event, before: Market, action: Action) -> Bool {
-  before.lots[action.plate] is some(lot) and event == :acted(before.mover(), action, lot)
+// The move says who did what, and to which lot.
+pub spec fn reports_action(move: Move, before: Market, action: Action) -> Bool {
+  before.lots[action.plate] is some(lot) and move == Move { player: before.mover(), action, lot }
 }
 
 // What the rival whose turn it is will do, or none on the player's turn.
@@ -42,7 +42,7 @@ pub fn play_rival(edit market: Market) -> List<Event>? {
     rival_plan(old market) is some(plan)
       and events.size == plan.size
       and every at, event in events {
-        event is :acted(player, action, _) and player == market.mover() and action == plan[at]
+        event is :acted(move) and move.player == market.mover() and move.action == plan[at]
       }
   }
 
@@ -76,7 +76,8 @@ pub fn play_rival(edit market: Market) -> List<Event>? {
       }
     }
 
-    events.push(act(edit market, action) catch _ { panic("a rival's plan is legal") })
+    move = act(edit market, action) catch _ { panic("a rival's plan is legal") }
+    events.push(:acted(move))
   }
 
   events
@@ -89,8 +90,8 @@ spec fn replayed(start: Market, events: [Event]) -> Market? {
 }
 
 fn after_event(market: Market, event: Event) -> Market? {
-  :acted(_, action, _) = event else return none
+  :acted(move) = event else return none
   var after = copy market
-  report = act(edit after, action) catch _ { return none }
-  if report == event { after } else { none }
+  report = act(edit after, move.action) catch _ { return none }
+  if report == move { after } else { none }
 }
