@@ -1,4 +1,5 @@
 // Puts what happens into words.
+import ./dealing { Attempt }
 import ./layout { list_in_words, per_player, terminal_width, wrap }
 import ./market { Action, Lot, Player, Reckoning, Refusal, Signal, tide_count }
 import ./shell { Plate, name_of }
@@ -55,16 +56,6 @@ fn describe_move(move: Move) -> Text {
   }
 }
 
-pub fn describe_undoing(action: Action) -> Text {
-  doing = match action.verb {
-    :buy => "buying"
-    :build => "building on"
-    :post => "posting"
-  }
-
-  "You took back {doing} {name_of(action.plate)}."
-}
-
 fn seller_name(seller: Player?) -> Str {
   match seller {
     none => "the harbor"
@@ -112,7 +103,27 @@ pub table announcement(signal: Signal) -> Str {
   :deep_dive    => "DIVE SIGNAL: a deep breath. Heights 1 and 2 will be washed, and height 3 may be."
 }
 
-pub fn explain(refusal: Refusal, plate: Plate, coins: Int) -> Text {
+// Returns a line for each, ending in a newline. Unlike a rival's, the player's new prices never
+// share a line.
+pub fn describe_attempts(attempts: [Attempt]) -> Text {
+  var reply = ""
+  for attempt in attempts {
+    reply.add(describe_attempt(attempt))
+    reply.add("\n")
+  }
+
+  reply
+}
+
+fn describe_attempt(attempt: Attempt) -> Text {
+  match attempt {
+    :made(move, _) => describe_move(move)
+    :refused(refusal, plate, coins) => explain(refusal, plate, coins)
+    :no_land => "You have no land."
+  }
+}
+
+fn explain(refusal: Refusal, plate: Plate, coins: Int) -> Text {
   name = name_of(plate)
   match refusal {
     :underwater => "{name} is still underwater."
@@ -121,4 +132,14 @@ pub fn explain(refusal: Refusal, plate: Plate, coins: Int) -> Text {
     :fully_built => "{name} has an inn, and there's no room for more."
     :too_costly(cost) => "That costs {cost}, and you have {coins}."
   }
+}
+
+pub fn describe_undoing(action: Action) -> Text {
+  doing = match action.verb {
+    :buy => "buying"
+    :build => "building on"
+    :post => "posting"
+  }
+
+  "You took back {doing} {name_of(action.plate)}."
 }

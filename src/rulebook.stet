@@ -64,7 +64,14 @@ pub spec fn only_changes_lot(before: Market, after: Market, plate: Plate) -> Boo
     and every other in 0..plate_count { other == plate or after.lots[other] == before.lots[other] }
 }
 
-pub spec fn rivals_purchases(market: Market) -> [Sale] {
+// Whether neither the turtle nor a rival has had a part in what came between the two.
+pub spec fn is_same_turn(before: Market, after: Market) -> Bool {
+  after.turn == before.turn
+    and after.signal == before.signal
+    and rivals_purchases(after) == rivals_purchases(before)
+}
+
+spec fn rivals_purchases(market: Market) -> [Sale] {
   market.sales.filter(sale => sale.buyer != :you)
 }
 

@@ -7,7 +7,7 @@ import ./layout
 import ./market { Action, Market }
 import ./narration { narrate }
 import ./reports
-import ./rulebook { rivals_purchases }
+import ./rulebook { is_same_turn }
 import ./shell_map
 
 const help: [u8] = embed "help.txt"
@@ -18,11 +18,7 @@ type PlayedLine { before: Game, actions: List<Action> }
 
 pub type Session { game: Game, undoable: List<PlayedLine> = [], has_quit: Bool = false }
   // No undo can go back to before the turtle moved or signaled, or cancel a rival's purchase.
-  claim every played in @undoable {
-    played.before.market.turn == @game.market.turn
-      and played.before.market.signal == @game.market.signal
-      and rivals_purchases(played.before.market) == rivals_purchases(@game.market)
-  }
+  claim every played in @undoable { is_same_turn(played.before.market, @game.market) }
 
 // Whether there's just one more line to undo than in `earlier`, and it leads back to that game.
 spec fn Session.is_one_line_after(self, earlier: Session) -> Bool {
@@ -102,10 +98,11 @@ fn Session.act(edit self, orders: [Order]) -> Text {
   claim if Game.act returned _ { @is_one_line_after(old self) } else { self == old self }
   claim is_priced_as_ordered(old @game.market, orders, @game.market)
 
-  var played = PlayedLine { before: @game, actions: [] }
-  reply = dealing.carry_out(edit @game, orders, edit played.actions)
-  if not played.actions.is_empty() { @undoable.push(played) }
-  reply + status(@game.market)
+  before = @game
+  attempts = dealing.carry_out(edit @game, orders)
+  actions = attempts.filter_map(attempt => attempt.action())
+  if not actions.is_empty() { @undoable.push(PlayedLine { before, actions }) }
+  narration.describe_attempts(attempts) + status(@game.market)
 }
 
 fn Session.undo(edit self) -> Text {
