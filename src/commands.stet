@@ -14,12 +14,7 @@ pub spec fn Order.names(self, plate: Plate) -> Bool {
   @target == :lot(plate) or @target == :all_yours
 }
 
-pub table Mistake | message: Str {
-  unknown_command | "That isn't a command. Type help for the list."
-  unknown_lot     | "There's no such lot. Use a name from the map, such as D2."
-  missing_price   | "Name a lot, and then the price that you'll post for it, as in D2 30."
-  bad_price       | "A price is a whole number from 0 to 9999, 0% to 100%, or guard."
-}
+pub type Mistake = unknown_command | unknown_lot | missing_price | bad_price
 
 pub fn parse(line: Str) -> Command {
   lowered = line.lower_ascii()

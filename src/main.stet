@@ -1,6 +1,7 @@
 // turtle [--seed N]
 import cli
 import io
+import ./screens
 import ./session { Session }
 
 // Lots on the Turtle, a property game where you set your own land's price.
@@ -28,5 +29,5 @@ fn play(seed: Int) {
   }
 
   // The seed gives away the dives, so it's only shown afterward.
-  Console.print("To meet this turtle again, use --seed {seed}.")
+  Console.print(screens.how_to_replay(seed))
 }

@@ -1,4 +1,5 @@
-// Puts what happens into words.
+// Puts what happens into words: the rivals' and the turtle's moves, and what came of a typed line.
+import ./commands { Mistake }
 import ./dealing { Attempt }
 import ./layout { list_in_words, per_player, terminal_width, wrap }
 import ./market { Action, Lot, Player, Reckoning, Refusal, Signal, tide_count }
@@ -107,23 +108,19 @@ pub table announcement(signal: Signal) -> Str {
 // share a line.
 pub fn describe_attempts(attempts: [Attempt]) -> Text {
   var reply = ""
-  for attempt in attempts {
-    reply.add(describe_attempt(attempt))
-    reply.add("\n")
-  }
-
+  for attempt in attempts { reply.add("{describe_attempt(attempt)}\n") }
   reply
 }
 
 fn describe_attempt(attempt: Attempt) -> Text {
   match attempt {
     :made(move, _) => describe_move(move)
-    :refused(refusal, plate, coins) => explain(refusal, plate, coins)
+    :refused(refusal, plate, coins) => explain_refusal(refusal, plate, coins)
     :no_land => "You have no land."
   }
 }
 
-fn explain(refusal: Refusal, plate: Plate, coins: Int) -> Text {
+fn explain_refusal(refusal: Refusal, plate: Plate, coins: Int) -> Text {
   name = name_of(plate)
   match refusal {
     :underwater => "{name} is still underwater."
@@ -134,7 +131,15 @@ fn explain(refusal: Refusal, plate: Plate, coins: Int) -> Text {
   }
 }
 
-pub fn describe_undoing(action: Action) -> Text {
+// Returns a line for each action that was taken back, latest first, ending in a newline.
+pub fn describe_undo(actions: [Action]) -> Text {
+  if actions.is_empty() { return "There's nothing to undo.\n" }
+  var reply = ""
+  for action in reverse actions { reply.add("{describe_undoing(action)}\n") }
+  reply
+}
+
+fn describe_undoing(action: Action) -> Text {
   doing = match action.verb {
     :buy => "buying"
     :build => "building on"
@@ -142,4 +147,11 @@ pub fn describe_undoing(action: Action) -> Text {
   }
 
   "You took back {doing} {name_of(action.plate)}."
+}
+
+pub table explain_mistake(mistake: Mistake) -> Str {
+  :unknown_command => "That isn't a command. Type help for the list."
+  :unknown_lot     => "There's no such lot. Use a name from the map, such as D2."
+  :missing_price   => "Name a lot, and then the price that you'll post for it, as in D2 30."
+  :bad_price       => "A price is a whole number from 0 to 9999, 0% to 100%, or guard."
 }

@@ -99,7 +99,7 @@ test "a long list of losses is split to fit the terminal" {
     """
 }
 
-test explain {
+test explain_refusal {
   :underwater, at("A1"), 5    => "A1 is still underwater."
   :already_yours, at("A1"), 5 => "A1 is already yours."
   :not_yours, at("A1"), 5     => "A1 isn't yours."

@@ -1,4 +1,4 @@
-// The tables that the player can ask for.
+// Puts how things stand into words: the status line, what it says of debt, and the tables.
 import unicode
 import ./debts
 import ./layout { list_in_words, wrap }
@@ -6,6 +6,18 @@ import ./market { Market, Player, tide_count }
 import ./shell { Plate }
 import ./threats
 import ./valuation { Outlook }
+
+// The status line, below any notice of debt.
+pub fn status(market: Market) -> Text {
+  notice: Text = match debts.standing(market) {
+    :safe => ""
+    :could_owe(debt) => "Warning: as things stand, you could end this tide {debt} in debt.\n"
+    :out => "You have no land and are in debt, so you're out. Type end to watch, or quit.\n"
+  }
+
+  dive = if market.signal == :rise { "" } else { " A DIVE IS COMING." }
+  "{notice}Tide {market.tide()}: coins {market.coins(:you)}, rent {market.income(:you)}, tax {market.tax(:you)}.{dive} Your move?"
+}
 
 pub fn all_lots(market: Market) -> Text {
   lot_table(market, shell.plates.filter(plate => market.lots[plate] is not none))

@@ -1,17 +1,13 @@
-// The conversation with the player: a line comes in, and some lines go out.
-import ./commands { Order, View }
+// The conversation with the player: a line comes in, and some lines go out. The words are all
+// in src/screens.stet and the modules that it names.
+import ./commands { Order }
 import ./dealing { is_priced_as_ordered }
-import ./debts
 import ./game { Game }
-import ./layout
-import ./market { Action, Market }
+import ./market { Action }
 import ./narration { narrate }
-import ./reports
+import ./reports { status }
 import ./rulebook { is_same_turn }
-import ./shell_map
-
-const help: [u8] = embed "help.txt"
-const rules: [u8] = embed "rules.txt"
+import ./screens
 
 // A line that went ahead: the game as it was, and those of the line's actions that weren't refused.
 type PlayedLine { before: Game, actions: List<Action> }
@@ -31,18 +27,7 @@ pub fn Session.new(seed: Int) -> Session { Session { game: Game(seed) } }
 
 pub fn Session.is_over(self) -> Bool { @has_quit or @game.market.is_over() }
 
-pub fn Session.greeting(self) -> Text {
-  market = @game.market
-  """
-    LOTS ON THE TURTLE
-    Name your own price for each lot that you own. You pay a tenth of it in tax each
-    tide, and anyone may take the lot at that price. The greatest fortune wins.
-
-    {show(market, :help)}
-    {narrate([:tide_began(market.tide(), market.signal)])}
-    {turn_screen(market)}
-    """
-}
+pub fn Session.greeting(self) -> Text { screens.greeting(@game.market) }
 
 pub fn Session.respond(edit self, line: Str) -> Text {
   require not @is_over()
@@ -59,7 +44,7 @@ pub fn Session.respond(edit self, line: Str) -> Text {
   claim if commands.parse(line) returns :nothing | :show(_) { self == old self }
 
   // A look at the game is made from the public market alone.
-  claim if commands.parse(line) returns :show(view) { result == show(@game.market, view) }
+  claim if commands.parse(line) returns :show(view) { result == screens.show(@game.market, view) }
 
   // Any other reply that asks for a move ends with the status of the market as it now is. So what
   // it says of debt is never stale, and uses no secret.
@@ -82,11 +67,11 @@ pub fn Session.respond(edit self, line: Str) -> Text {
 
   claim if commands.parse(line) returns :end_turn { @undoable.is_empty() }
 
-  command = commands.parse(line) catch mistake { return mistake.message }
+  command = commands.parse(line) catch mistake { return narration.explain_mistake(mistake) }
   match command {
     :act(orders) => @act(orders)
     :undo => @undo()
-    :show(view) => show(@game.market, view)
+    :show(view) => screens.show(@game.market, view)
     :end_turn => @end_turn()
     :quit => @quit()
     :nothing => status(@game.market)
@@ -106,10 +91,13 @@ fn Session.act(edit self, orders: [Order]) -> Text {
 }
 
 fn Session.undo(edit self) -> Text {
-  latest = @undoable.pop() else return "There's nothing to undo.\n{status(@game.market)}"
-  @game = latest.before
-  lines = latest.actions.reversed().map(action => narration.describe_undoing(action))
-  "{lines.join("\n")}\n{status(@game.market)}"
+  var actions = List<Action>()
+  if @undoable.pop() is some(latest) {
+    @game = latest.before
+    actions = latest.actions
+  }
+
+  narration.describe_undo(actions) + status(@game.market)
 }
 
 // Plays a line of actions, and undoes it unless it did nothing. Nothing calls this.
@@ -127,61 +115,10 @@ fn Session.end_turn(edit self) -> Text {
   @undoable.clear()
   news = narrate(@game.end_turn())
   market = @game.market
-  "{news}\n{if market.is_over() { final_screen(market) } else { turn_screen(market) }}"
+  "{news}\n{if market.is_over() { screens.ending(market) } else { screens.your_turn(market) }}"
 }
 
 pub fn Session.quit(edit self) -> Text {
   @has_quit = true
-  "You swim for shore in tide {@game.market.tide()}.\n{reports.fortunes(@game.market)}"
-}
-
-fn show(market: Market, view: View) -> Text {
-  match view {
-    :map => "{shell_map.draw(market)}\n{shell_map.legend}"
-    :lots => reports.all_lots(market)
-    :threats => reports.all_threats(market)
-    :sales => reports.sales(market)
-    :fortunes => reports.fortunes(market)
-    :rules => rules.trim_end().utf8_lossy()
-    :help => help.trim_end().utf8_lossy()
-  }
-}
-
-fn turn_screen(market: Market) -> Text {
-  """
-
-    {show(market, :map)}
-
-    {reports.your_lots(market)}
-    {reports.next_moves(market)}
-    Coins: {layout.per_player(market.purses)}
-    {status(market)}
-    """
-}
-
-// Rivals buy after the player's last turn, so this is the only chance to see the whole record.
-fn final_screen(market: Market) -> Text {
-  """
-
-    === Sales record ===
-    {show(market, :sales)}
-
-    {show(market, :map)}
-
-    === Final fortunes ===
-    {show(market, :fortunes)}
-    {reports.verdict(market)}
-    """
-}
-
-// The status line, below any notice of debt.
-fn status(market: Market) -> Text {
-  notice: Text = match debts.standing(market) {
-    :safe => ""
-    :could_owe(debt) => "Warning: as things stand, you could end this tide {debt} in debt.\n"
-    :out => "You have no land and are in debt, so you're out. Type end to watch, or quit.\n"
-  }
-
-  dive = if market.signal == :rise { "" } else { " A DIVE IS COMING." }
-  "{notice}Tide {market.tide()}: coins {market.coins(:you)}, rent {market.income(:you)}, tax {market.tax(:you)}.{dive} Your move?"
+  screens.farewell(@game.market)
 }

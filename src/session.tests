@@ -1,7 +1,9 @@
+import ./commands { View }
 import ./helpers { careful_plan, finish_tide, players_wild_turns }
-import ./market { Action, Player, Verb }
+import ./market { Action, Market, Player, Verb }
 import ./pricing { Asking, Percent }
 import ./shell { Plate, name_of }
+import ./shell_map
 import ./threats
 import ./valuation { Outlook }
 
@@ -839,7 +841,7 @@ test "in any position, only a player who could still buy is told to look for a b
   seed: u32,
 ) {
   for market in players_wild_turns(seed) {
-    screen = turn_screen(market)
+    screen = screens.your_turn(market)
     is_landless = market.holdings(:you).is_empty()
     expect screen.contains("bargain") == (is_landless and has_a_future(market))
     expect screen.contains("\nYou have no land.\n") == (not has_a_future(market))
