@@ -1,4 +1,5 @@
 import ./commands { View }
+import ./game { Game }
 import ./helpers { careful_plan, finish_tide, players_wild_turns }
 import ./market { Action, Market, Player, Verb }
 import ./pricing { Asking, Percent }
@@ -7,11 +8,13 @@ import ./shell_map
 import ./threats
 import ./valuation { Outlook }
 
+pub fn game_of(session: Session) -> Game { session.history.game }
+
 fn typed(action: Action) -> Text { "{action.verb.name} {name_of(action.plate)} {action.price}" }
 
 // Types the careful player's actions, a line for each, and returns the replies.
 fn play_carefully(edit session: Session) -> List<Text> {
-  careful_plan(session.game.market).map(action => session.respond(typed(action)))
+  careful_plan(session.market()).map(action => session.respond(typed(action)))
 }
 
 // The words of each row of a table, without its heading.
@@ -75,7 +78,8 @@ test "every warning on the screen agrees, and the turtle does as they said" {
   ]
 }
 
-fn expect_true_tables(edit session: Session, market: Market) {
+fn expect_true_tables(edit session: Session) {
+  market = copy session.market()
   expect rows(session.respond("sales")).map(row => row.join(" ")) == market.sales.map(sale => {
     "{sale.tide} {name_of(sale.plate)} {sale.seller?.title else "harbor"} {sale.buyer.title} {sale.price}"
   })
@@ -108,12 +112,12 @@ test "a typed game is played as typed, and shown as it is" (seed: u32, stray_mov
     for action in actions {
       reply = session.respond(typed(action))
       move = game.act(action) catch _ { continue }
-      expect reply.starts_with("{narrate([:acted(move)])}\n")
+      expect reply.starts_with("{narration.narrate([:acted(move)])}\n")
     }
 
     news = session.respond("end")
-    expect news.starts_with("{narrate(game.end_turn())}\n")
-    expect session.game == game
+    expect news.starts_with("{narration.narrate(game.end_turn())}\n")
+    expect game_of(session) == game
     market = game.market
     if session.is_over() {
       expect news.contains(shell_map.draw(market))
@@ -124,7 +128,7 @@ test "a typed game is played as typed, and shown as it is" (seed: u32, stray_mov
         "{reports.your_lots(market)}\n{reports.next_moves(market)}\nCoins: You {you}, Moss {moss}, Vera {vera}, Gull {gull}\n"
       )
       expect news.contains("coins {you}, rent {market.income(:you)}, tax {market.tax(:you)}.")
-      expect_true_tables(edit session, market)
+      expect_true_tables(edit session)
     }
   }
 
@@ -256,7 +260,7 @@ test "leaving early shows the fortunes" {
   var session = Session(1)
   _ = session.respond("buy D2 30")
   expect session.respond("quit")
-    == "You swim for shore in tide 1.\n{reports.fortunes(session.game.market)}"
+    == "You swim for shore in tide 1.\n{reports.fortunes(session.market())}"
   expect session.is_over()
 }
 
@@ -279,7 +283,7 @@ test "a shared win lists its winners in plain English" {
 
 // The reply to some actions, without the status line.
 fn Session.outcome_of(edit self, line: Str) -> Text {
-  (outcome, _) = @respond(line).cut_text("\n{status(@game.market)}")
+  (outcome, _) = @respond(line).cut_text("\n{status(@market())}")
   outcome
 }
 
@@ -390,14 +394,14 @@ test "under a signal, a reach has the rent that the shallowest dive leaves" {
   _ = session.respond("buy C1 guard F3 guard")
   expect (session.prices_of("C1"), session.prices_of("F3")) == ("74, guard 74", "56, guard 56")
   expect session.reaches() == "Moss 52 26 32 58, Vera 55 23 41 73, Gull 43 25 44 62"
-  expect threats.rivals.map(rival => session.game.market.income(rival)) == [72, 49, 58]
+  expect threats.rivals.map(rival => session.market().income(rival)) == [72, 49, 58]
   expect session.warnings() == "No lot of yours is in reach."
 }
 
 test "a guard price is no promise, since one rival can pay another" {
   var session = after_ends(23, 4)
   expect session.outcome_of("buy C3 guard").ends_with("and posted it at 36")
-  expect threats.reach(session.game.market, :vera) == 35
+  expect threats.reach(session.market(), :vera) == 35
   news = session.respond("end")
   expect news.contains("Moss bought B1 from Vera for 13,")
   expect news.contains("** Vera bought C3 from you for 36,")
@@ -482,7 +486,7 @@ fn Session.expect_same_by_hand(edit self, line: Str, verb: Verb, lots: [(Text, A
   _ = together.respond(numbered)
   expect @outcome_of(line)
     == if lots.is_empty() { "You have no land." } else { outcomes.join("\n") }
-  expect @game == apart.game
+  expect game_of(self) == game_of(apart)
   expect self == together
 }
 
@@ -500,7 +504,7 @@ test "guard and a percentage do just what typing their numbers would" (
 ) {
   var session = Session(seed), count = 0
   while not session.is_over() {
-    plan = careful_plan(session.game.market)
+    plan = careful_plan(session.market())
     for verb in Verb.all {
       var line = "{verb.name}", lots = List<(Text, Asking)>()
       for plate in plan.filter(action => action.verb == verb).map(action => action.plate)
@@ -539,13 +543,13 @@ test "each price of a line is the one that lots gives once all of its deals are 
     // The lines are tried on the side, so that wild prices don't put the player out of the game.
     for verb in Verb.all {
       var aside = copy session
-      plates = likeliest_lots(session.game.market, verb)
+      plates = likeliest_lots(session.market(), verb)
       lots = picks.map(((pick, asking)) => ("{name_of(plates[pick])}", asking))
       pairs = lots.map(((name, asking)) => "{name} {word_for(asking)}")
       aside.expect_same_by_hand("{verb.name} {pairs.join(" ")}", verb, lots)
     }
 
-    _ = session.respond(line_for(:careful, session.game.market))
+    _ = session.respond(line_for(:careful, session.market()))
     _ = session.respond("end")
   }
 }
@@ -583,9 +587,9 @@ test "each undo takes back the line before" {
   var session = Session(1)
   for line in ["buy D2 40", "build D2 70%", "post D2 9"] { _ = session.respond(line) }
   expect session.outcome_of("undo") == "You took back posting D2."
-  expect (session.deed_of("D2"), session.game.market.coins(:you)) == ("You hut 35", 16)
+  expect (session.deed_of("D2"), session.market().coins(:you)) == ("You hut 35", 16)
   expect session.outcome_of("undo") == "You took back building on D2."
-  expect (session.deed_of("D2"), session.game.market.coins(:you)) == ("You - 40", 36)
+  expect (session.deed_of("D2"), session.market().coins(:you)) == ("You - 40", 36)
   expect session.outcome_of("undo") == "You took back buying D2."
   expect session.outcome_of("undo") == "There's nothing to undo."
 }
@@ -620,7 +624,7 @@ test "a rival returns the coins, and has the lot again at the old price" {
   for line in ["buy D2 40", "end", "buy C1 guard"] { _ = session.respond(line) }
   expect session.respond("undo")
     == "You took back buying C1.\nTide 2: coins 35, rent 3, tax 4. Your move?"
-  expect (session.deed_of("C1"), session.game.market.coins(:vera)) == ("Vera - 27", 15)
+  expect (session.deed_of("C1"), session.market().coins(:vera)) == ("Vera - 27", 15)
   expect session.prices_of("D2") == "40, guard 21"
   expect rows(session.respond("sales")).size == 7
 }
@@ -692,7 +696,7 @@ test "after undo, the game is as if the line had never been typed" (
   for keyings in turns {
     var went_ahead = List<(Int, Text)>()
     for keying in keyings {
-      line = line_for(keying, session.game.market)
+      line = line_for(keying, session.market())
       reply = session.outcome_of(line)
       if keying != :undo {
         expected = retractions(reply)
@@ -717,7 +721,7 @@ test "after undo, the game is as if the line had never been typed" (
 
 test "a line that was refused isn't tried again when the one before it is taken back" {
   var session = after_ends(0, 7)
-  expect session.outcome_of(line_for(:careful, session.game.market)).starts_with("You bought")
+  expect session.outcome_of(line_for(:careful, session.market())).starts_with("You bought")
   expect session.outcome_of("buy C2 guard C2 guard C2 guard").count("That costs 45,") == 3
   _ = session.respond("undo")
   expect session == after_ends(0, 7)
@@ -878,15 +882,15 @@ test "no tide ends in a debt that the player wasn't told of, unless a rival boug
 
     // The risk is run on the side, so that the player still has land in the next tide.
     var aside = copy session, notice: Text? = none
-    for line in [risky_line(session.game.market, share), "post all 9999", "undo", ""] {
+    for line in [risky_line(session.market(), share), "post all 9999", "undo", ""] {
       notice = debt_notice_in(aside.respond(line))
-      expect notice == debt_notice_due(aside.game.market)
+      expect notice == debt_notice_due(aside.market())
     }
 
-    if would_end_in_debt(aside.game) { expect notice is not none }
+    if would_end_in_debt(game_of(aside)) { expect notice is not none }
     screen = aside.respond("end")
     expect debt_notice_in(screen)
-      == if aside.is_over() { none } else { debt_notice_due(aside.game.market) }
+      == if aside.is_over() { none } else { debt_notice_due(aside.market()) }
     _ = session.respond("end")
   }
 }
@@ -906,11 +910,11 @@ test "a debtor with no land is told that they're out, and can watch to the end" 
       expect debt_notice_in(session.respond(line)) == out_notice
     }
 
-    expect_true_tables(edit session, session.game.market)
+    expect_true_tables(edit session)
   }
 
   expect session.respond("end").contains("=== Final fortunes ===")
-  expect session.game.market.coins(:you) == -1
+  expect session.market().coins(:you) == -1
 }
 
 test "a player with no land and no coins isn't out" {
@@ -925,5 +929,5 @@ test "a player with no land and no coins isn't out" {
 test "nothing is said of a rival who is out" {
   var session = after_ends(365, 10)
   expect debt_notice_in(session.respond("end")) is none
-  expect session.game.market.coins(:vera) == -1 and session.game.market.holdings(:vera).is_empty()
+  expect session.market().coins(:vera) == -1 and session.market().holdings(:vera).is_empty()
 }
