@@ -3,24 +3,16 @@ import ./game { Game }
 import ./helpers { careful_plan, finish_tide, players_wild_turns }
 import ./market { Action, Market, Player, Verb }
 import ./pricing { Asking, Percent }
+import ./session_helpers {
+  LotRow, after_ends, after_lines, careful_line, deed_of, expect_true_tables, lot_rows, number,
+  outcome_of, play_carefully, prices_of, reach_rows, rows, typed, who_can_afford, word_for,
+  your_rows,
+}
 import ./shell { Plate, name_of }
 import ./shell_map
 import ./threats
-import ./valuation { Outlook }
 
 pub fn game_of(session: Session) -> Game { session.history.game }
-
-fn typed(action: Action) -> Text { "{action.verb.name} {name_of(action.plate)} {action.price}" }
-
-// Types the careful player's actions, a line for each, and returns the replies.
-fn play_carefully(edit session: Session) -> List<Text> {
-  careful_plan(session.market()).map(action => session.respond(typed(action)))
-}
-
-// The words of each row of a table, without its heading.
-fn rows(table_text: Str) -> List<List<Text>> {
-  table_text.lines()[1..].map(line => line.words().map(word => "{word}"))
-}
 
 // The percent chance of a wash at heights 1 to 4, as a player would read it from the news.
 fn announced_risks(news: Str) -> [Int; 4] {
@@ -47,17 +39,14 @@ test "every warning on the screen agrees, and the turtle does as they said" {
       risks = announced_risks(news)
       expect news.ends_with("A DIVE IS COMING. Your move?") == (risks[0] > 0)
 
-      lots = rows(session.respond("lots"))
-      for row in lots {
-        height = row[1].to_int() else panic("a height is a number")
-        expect row[5] == "{risks[height - 1]}%"
-      }
+      lots = lot_rows(edit session)
+      for row in lots { expect row.flood == "{risks[number(row.height) - 1]}%" }
 
       // A lot at risk has two marks, and the legend has one more.
       map = session.respond("map")
       expect news.contains(map)
-      expect map.count("!") == 2 * lots.count(row => row[5] == "100%") + 1
-      expect map.count("?") == 2 * lots.count(row => row[5] == "50%") + 1
+      expect map.count("!") == 2 * lots.count(row => row.flood == "100%") + 1
+      expect map.count("?") == 2 * lots.count(row => row.flood == "50%") + 1
 
       news = session.respond("end")
       level = announced_flood_level(news)
@@ -76,31 +65,6 @@ test "every warning on the screen agrees, and the turtle does as they said" {
     "3 at risk, 2 washed",
     "3 at risk, 3 washed",
   ]
-}
-
-fn expect_true_tables(edit session: Session) {
-  market = copy session.market()
-  expect rows(session.respond("sales")).map(row => row.join(" ")) == market.sales.map(sale => {
-    "{sale.tide} {name_of(sale.plate)} {sale.seller?.title else "harbor"} {sale.buyer.title} {sale.price}"
-  })
-
-  lots = rows(session.respond("lots"))
-  expect lots.size == market.lots.count(lot => lot is not none)
-  for row in lots {
-    plate = shell.plate_named(row[0]) else panic("a row names a plate")
-    lot = market.lots[plate] else panic("only dry plates are listed")
-    expect row[1..4].join(" ")
-      == "{market.heights[plate]} {lot.owner?.title else "harbor"} {["-", "hut", "inn"][Int(lot.building)]}"
-    expect row[4] == if lot.owner is none { "-" } else { "{market.rent(plate)}" }
-    expect row[6] == "{lot.price}"
-    expect row[7] == if lot.owner == :you { "{threats.guard_price(market, plate)}" } else { "-" }
-    expect row[8] == "{Outlook {}.worth(market, :you, plate, lot.building)}"
-  }
-
-  fortunes = rows(session.respond("fortunes")).map(row => "{row[0]} {row[2]} {row[4]}")
-  for player in Player.all {
-    expect fortunes.has("{player.title} {market.coins(player)} {market.fortune(player)}")
-  }
 }
 
 // The careful moves keep the player in the game, since most generated ones are refused.
@@ -234,10 +198,8 @@ test "help warns of any way to have a price worked out that can exceed the lot's
   while not session.is_over() {
     _ = play_carefully(edit session)
     _ = session.respond("post all {word_for(asking)}")
-    for row in rows(session.respond("lots")).filter(row => row[2] == "You") {
-      price = row[6].to_int() else panic("a price is a number")
-      worth = row[8].to_int() else panic("a worth is a number")
-      if price > worth {
+    for row in your_rows(edit session) {
+      if number(row.price) > number(row.worth) {
         expect session.respond("help").contains("{word_for(asking)} ignores worth")
       }
     }
@@ -264,13 +226,6 @@ test "leaving early shows the fortunes" {
   expect session.is_over()
 }
 
-// A game in which the player has only typed `end`, this many times.
-fn after_ends(seed: Int, count: Int) -> Session {
-  var session = Session(seed)
-  for _ in 0..count { _ = session.respond("end") }
-  session
-}
-
 test "a shared win lists its winners in plain English" {
   (seed, verdict) = each(
     (198382, "Moss, Vera and Gull share the win."),
@@ -281,33 +236,12 @@ test "a shared win lists its winners in plain English" {
   expect session.respond("end").ends_with("\n{verdict}")
 }
 
-// The reply to some actions, without the status line.
-fn Session.outcome_of(edit self, line: Str) -> Text {
-  (outcome, _) = @respond(line).cut_text("\n{status(@market())}")
-  outcome
-}
-
-// The rows of the table in `threats`.
-fn Session.reaches(edit self) -> Text {
-  rows(@respond("threats"))[1..4].map(row => row.join(" ")).join(", ")
-}
-
-// The lines of `threats` that follow its table.
-fn Session.warnings(edit self) -> Text { @respond("threats").lines()[5..].join("\n") }
-
-// A lot's price and guard price, as `lots` shows them.
-fn Session.prices_of(edit self, name: Str) -> Text {
-  lots = rows(@respond("lots"))
-  row = lots.first_where(row => row[0] == name) else panic("the lot is listed")
-  "{row[6]}, guard {row[7]}"
-}
-
 test "a reach counts only the turns before the player's next, and follows each deal" {
   var session = Session(1)
   _ = session.respond("buy D2 40")
   expect session.respond("end").contains("\nNext: tide ends, Vera, Gull, you.\n")
-  expect session.prices_of("D2") == "40, guard 21"
-  expect session.prices_of("C1") == "27, guard -"
+  expect prices_of(edit session, "D2") == "40, guard 21"
+  expect prices_of(edit session, "C1") == "27, guard -"
   expect session.respond("threats") == """
     Next: tide ends, Vera, Gull, you.
     Rival  Coins  Tax  Rent  Reach
@@ -318,13 +252,14 @@ test "a reach counts only the turns before the player's next, and follows each d
     """
 
   _ = session.respond("post D2 19")
-  expect session.warnings() == "Gull can afford D2."
+  expect who_can_afford(edit session) == "Gull can afford D2."
 
   // A guard price counts the seller's new coins and lost lot, and no other price follows it.
-  expect session.outcome_of("buy C1 guard") == "You bought C1 from Vera for 27, and posted it at 43"
-  expect session.reaches() == "Moss 15 6 9 -, Vera 42 3 3 42, Gull 16 6 10 20"
-  expect session.prices_of("D2") == "19, guard 43"
-  expect session.warnings() == "Vera can afford D2.\nGull can afford D2."
+  expect outcome_of(edit session, "buy C1 guard")
+    == "You bought C1 from Vera for 27, and posted it at 43"
+  expect reach_rows(edit session) == "Moss 15 6 9 -, Vera 42 3 3 42, Gull 16 6 10 20"
+  expect prices_of(edit session, "D2") == "19, guard 43"
+  expect who_can_afford(edit session) == "Vera can afford D2.\nGull can afford D2."
 }
 
 test "in the last tide, only the coins of Moss and Vera count, and a debtor can afford nothing" {
@@ -338,33 +273,35 @@ test "in the last tide, only the coins of Moss and Vera count, and a debtor can 
     Gull      30   57   141      -
     Moss can afford C1.
     """
-  expect session.prices_of("C1") == "0, guard 88"
+  expect prices_of(edit session, "C1") == "0, guard 88"
 }
 
 test "all stands for each of the player's lots, and mixes with named ones" {
   var session = Session(1)
-  expect session.outcome_of("post all 5") == "You have no land."
-  expect session.outcome_of("post all 5 D2 5") == "You have no land.\nD2 isn't yours."
-  expect session.outcome_of("buy D2 guard C2 70%") == """
+  expect outcome_of(edit session, "post all 5") == "You have no land."
+  expect outcome_of(edit session, "post all 5 D2 5") == "You have no land.\nD2 isn't yours."
+  expect outcome_of(edit session, "buy D2 guard C2 70%") == """
     You bought D2 from the harbor for 24, and posted it at 61
     You bought C2 from the harbor for 24, and posted it at 29
     """
-  expect session.warnings() == "Moss can afford C2.\nVera can afford C2.\nGull can afford C2."
-  expect session.outcome_of("post all 70% D2 33")
+  expect who_can_afford(edit session)
+    == "Moss can afford C2.\nVera can afford C2.\nGull can afford C2."
+  expect outcome_of(edit session, "post all 70% D2 33")
     == "You posted C2 at 29\nYou posted D2 at 29\nYou posted D2 at 33"
-  expect session.warnings()
+  expect who_can_afford(edit session)
     == "Moss can afford C2, D2.\nVera can afford C2, D2.\nGull can afford C2, D2."
 }
 
 test "a percentage counts the new building, and a bad price spoils its whole line" {
   var session = Session(1)
   _ = session.respond("buy D2 40")
-  expect session.outcome_of("build D2 70%") == "You built a hut on D2 for 20, and posted it at 35"
+  expect outcome_of(edit session, "build D2 70%")
+    == "You built a hut on D2 for 20, and posted it at 35"
   expect session.respond("post D2 {each("101%", "7.5%", "%", "guard C2 -1%")}")
     == "A price is a whole number from 0 to 9999, 0% to 100%, or guard."
   expect session.respond("build all 5")
     == "There's no such lot. Use a name from the map, such as D2."
-  expect session.prices_of("D2") == "35, guard 61"
+  expect prices_of(edit session, "D2") == "35, guard 61"
 }
 
 test "a high percentage's tax can exceed the rent" {
@@ -378,29 +315,31 @@ test "a high percentage's tax can exceed the rent" {
 
 test "a price or a percentage may begin with zeros" {
   var session = Session(1)
-  expect session.outcome_of("buy D2 007").ends_with("and posted it at 7")
-  expect session.outcome_of("post D2 070%") == "You posted D2 at 17"
+  expect outcome_of(edit session, "buy D2 007").ends_with("and posted it at 7")
+  expect outcome_of(edit session, "post D2 070%") == "You posted D2 at 17"
 }
 
 test "a lot that's sure to be washed needs no guarding by the tide's last mover" {
   var session = after_ends(1, 5)
-  expect session.outcome_of("buy A1 guard G1 guard").count("You bought") == 2
-  expect (session.prices_of("A1"), session.prices_of("G1")) == ("0, guard 0", "37, guard 37")
-  expect session.warnings() == "No lot of yours is in reach."
+  expect outcome_of(edit session, "buy A1 guard G1 guard").count("You bought") == 2
+  expect (prices_of(edit session, "A1"), prices_of(edit session, "G1"))
+    == ("0, guard 0", "37, guard 37")
+  expect who_can_afford(edit session) == "No lot of yours is in reach."
 }
 
 test "under a signal, a reach has the rent that the shallowest dive leaves" {
   var session = after_ends(29, 8)
   _ = session.respond("buy C1 guard F3 guard")
-  expect (session.prices_of("C1"), session.prices_of("F3")) == ("74, guard 74", "56, guard 56")
-  expect session.reaches() == "Moss 52 26 32 58, Vera 55 23 41 73, Gull 43 25 44 62"
+  expect (prices_of(edit session, "C1"), prices_of(edit session, "F3"))
+    == ("74, guard 74", "56, guard 56")
+  expect reach_rows(edit session) == "Moss 52 26 32 58, Vera 55 23 41 73, Gull 43 25 44 62"
   expect threats.rivals.map(rival => session.market().income(rival)) == [72, 49, 58]
-  expect session.warnings() == "No lot of yours is in reach."
+  expect who_can_afford(edit session) == "No lot of yours is in reach."
 }
 
 test "a guard price is no promise, since one rival can pay another" {
   var session = after_ends(23, 4)
-  expect session.outcome_of("buy C3 guard").ends_with("and posted it at 36")
+  expect outcome_of(edit session, "buy C3 guard").ends_with("and posted it at 36")
   expect threats.reach(session.market(), :vera) == 35
   news = session.respond("end")
   expect news.contains("Moss bought B1 from Vera for 13,")
@@ -414,7 +353,7 @@ test "a guard price allows for what the rest of its line pays a rival" {
     You bought D1 from Vera for 25, and posted it at 68
     Tide 2: coins 8, rent 9, tax 14. Your move?
     """
-  expect session.warnings() == "No lot of yours is in reach."
+  expect who_can_afford(edit session) == "No lot of yours is in reach."
 }
 
 test "a percentage counts a neighbor that's bought later on its line, but not on the next line" {
@@ -427,23 +366,24 @@ test "a percentage counts a neighbor that's bought later on its line, but not on
     """
 
   for line in ["buy D2 70%", "buy C2 70%"] { _ = apart.respond(line) }
-  expect (apart.prices_of("D2"), apart.prices_of("C2")) == ("17, guard 61", "29, guard 61")
+  expect (prices_of(edit apart, "D2"), prices_of(edit apart, "C2"))
+    == ("17, guard 61", "29, guard 61")
 }
 
 test "a lot that's built on twice is priced as an inn, and keeps the last price that went ahead" {
   var session = after_ends(1, 4)
   _ = session.respond("buy B1 1")
-  expect session.outcome_of("build B1 20% B1 10% B1 5") == """
+  expect outcome_of(edit session, "build B1 20% B1 10% B1 5") == """
     You built a hut on B1 for 20, and posted it at 13
     You built an inn on B1 for 30, and posted it at 6
     B1 has an inn, and there's no room for more.
     """
-  expect session.prices_of("B1") == "6, guard 26"
+  expect prices_of(edit session, "B1") == "6, guard 26"
 }
 
 test "a refusal keeps its place in the line, and gives the coins that the player had then" {
   var session = after_ends(1, 1)
-  expect session.outcome_of("buy C3 70% A1 70% D2 70% C1 guard F2 7") == """
+  expect outcome_of(edit session, "buy C3 70% A1 70% D2 70% C1 guard F2 7") == """
     You bought C3 from the harbor for 18, and posted it at 21
     A1 is still underwater.
     You bought D2 from the harbor for 18, and posted it at 21
@@ -453,47 +393,37 @@ test "a refusal keeps its place in the line, and gives the coins that the player
 }
 
 // The number for an order, as a player would work it out from the table of lots.
-fn number_for(table_text: Str, name: Str, asking: Asking) -> Int {
-  lots = rows(table_text)
-
+fn number_for(yours: [LotRow], name: Str, asking: Asking) -> Int {
   // If the lot isn't theirs, the deal was refused, and would be at any price.
-  row = lots.first_where(row => row[0] == name and row[2] == "You") else return 77
-  guard = row[7].to_int() else panic("a guard price is a number")
-  worth = row[8].to_int() else panic("a worth is a number")
+  row = yours.first_where(row => row.name == name) else return 77
   match asking {
     :exactly(price) => Int(price)
-    :guard => guard
-    :share(percent) => min(worth * percent / 100, guard)
+    :guard => number(row.guard)
+    :share(percent) => min(number(row.worth) * percent / 100, number(row.guard))
   }
 }
 
 // Types `line`, and checks it against typing these lots with numbers, both on a line each and all
 // on one. Only the second leaves the same lines to undo.
-fn Session.expect_same_by_hand(edit self, line: Str, verb: Verb, lots: [(Text, Asking)]) {
+fn expect_same_by_hand(edit session: Session, line: Str, verb: Verb, lots: [(Text, Asking)]) {
   // The numbers come from trying all of the deals, and then reading `lots`.
-  var trial = copy self
+  var trial = copy session
   for (name, _) in lots { _ = trial.respond("{verb.name} {name} 77") }
-  table_text = trial.respond("lots")
+  yours = your_rows(edit trial)
 
-  var apart = copy self, together = copy self
+  var apart = copy session, together = copy session
   var numbered = "{verb.name}", outcomes = List<Text>()
   for (name, asking) in lots {
-    number = number_for(table_text, name, asking)
-    outcomes.push(apart.outcome_of("{verb.name} {name} {number}"))
-    numbered.add(" {name} {number}")
+    price = number_for(yours, name, asking)
+    outcomes.push(outcome_of(edit apart, "{verb.name} {name} {price}"))
+    numbered.add(" {name} {price}")
   }
 
   _ = together.respond(numbered)
-  expect @outcome_of(line)
+  expect outcome_of(edit session, line)
     == if lots.is_empty() { "You have no land." } else { outcomes.join("\n") }
-  expect game_of(self) == game_of(apart)
-  expect self == together
-}
-
-table word_for(asking: Asking) -> Text {
-  :exactly(price) => "{price}"
-  :guard          => "guard"
-  :share(percent) => "{percent}%"
+  expect game_of(session) == game_of(apart)
+  expect session == together
 }
 
 // Each line has the careful player's deals of one kind, and then a lot that's likely to be refused.
@@ -515,7 +445,7 @@ test "guard and a percentage do just what typing their numbers would" (
         lots.push((name_of(plate), asking))
       }
 
-      session.expect_same_by_hand(line, verb, lots)
+      expect_same_by_hand(edit session, line, verb, lots)
     }
 
     _ = session.respond("end")
@@ -546,10 +476,10 @@ test "each price of a line is the one that lots gives once all of its deals are 
       plates = likeliest_lots(session.market(), verb)
       lots = picks.map(((pick, asking)) => ("{name_of(plates[pick])}", asking))
       pairs = lots.map(((name, asking)) => "{name} {word_for(asking)}")
-      aside.expect_same_by_hand("{verb.name} {pairs.join(" ")}", verb, lots)
+      expect_same_by_hand(edit aside, "{verb.name} {pairs.join(" ")}", verb, lots)
     }
 
-    _ = session.respond(line_for(:careful, session.market()))
+    _ = session.respond(careful_line(session.market()))
     _ = session.respond("end")
   }
 }
@@ -558,40 +488,33 @@ test "all does just what naming each lot in the table would" (seed: u32, askings
   var session = Session(seed)
   for asking in askings {
     _ = play_carefully(edit session)
-    lots = rows(session.respond("lots")).filter(row => row[2] == "You")
-    named = lots.map(row => (row[0], asking))
-    session.expect_same_by_hand("post all {word_for(asking)}", :post, named)
+    lots = your_rows(edit session)
+    named = lots.map(row => (row.name, asking))
+    expect_same_by_hand(edit session, "post all {word_for(asking)}", :post, named)
     _ = session.respond("end")
   }
 }
 
 const opening_status = "Tide 1: coins 60, rent 0, tax 0. Your move?"
 
-// A lot's owner, building and price, as `lots` shows them.
-fn Session.deed_of(edit self, name: Str) -> Text {
-  lots = rows(@respond("lots"))
-  row = lots.first_where(row => row[0] == name) else panic("the lot is listed")
-  "{row[2]} {row[3]} {row[6]}"
-}
-
 test "a purchase that's taken back was never a sale" {
   var session = Session(1)
   expect session.respond("undo") == "There's nothing to undo.\n{opening_status}"
   _ = session.respond("buy C1 40")
   expect session.respond("undo") == "You took back buying C1.\n{opening_status}"
-  expect session.deed_of("C1") == "harbor - 24"
+  expect deed_of(edit session, "C1") == "harbor - 24"
   expect session.respond("sales") == "Nothing has been sold yet."
 }
 
 test "each undo takes back the line before" {
   var session = Session(1)
   for line in ["buy D2 40", "build D2 70%", "post D2 9"] { _ = session.respond(line) }
-  expect session.outcome_of("undo") == "You took back posting D2."
-  expect (session.deed_of("D2"), session.market().coins(:you)) == ("You hut 35", 16)
-  expect session.outcome_of("undo") == "You took back building on D2."
-  expect (session.deed_of("D2"), session.market().coins(:you)) == ("You - 40", 36)
-  expect session.outcome_of("undo") == "You took back buying D2."
-  expect session.outcome_of("undo") == "There's nothing to undo."
+  expect outcome_of(edit session, "undo") == "You took back posting D2."
+  expect (deed_of(edit session, "D2"), session.market().coins(:you)) == ("You hut 35", 16)
+  expect outcome_of(edit session, "undo") == "You took back building on D2."
+  expect (deed_of(edit session, "D2"), session.market().coins(:you)) == ("You - 40", 36)
+  expect outcome_of(edit session, "undo") == "You took back buying D2."
+  expect outcome_of(edit session, "undo") == "There's nothing to undo."
 }
 
 test "undo takes back a whole line, latest first, and says nothing of what was refused" {
@@ -603,8 +526,8 @@ test "undo takes back a whole line, latest first, and says nothing of what was r
     You took back posting C2.
     Tide 1: coins 12, rent 8, tax 7. Your move?
     """
-  expect (session.deed_of("C2"), session.deed_of("D2")) == ("You - 30", "You - 40")
-  expect session.outcome_of("undo") == "You took back buying C2.\nYou took back buying D2."
+  expect (deed_of(edit session, "C2"), deed_of(edit session, "D2")) == ("You - 30", "You - 40")
+  expect outcome_of(edit session, "undo") == "You took back buying C2.\nYou took back buying D2."
 }
 
 test "undo passes over the lines that didn't go ahead, but not a post of the same price" {
@@ -614,9 +537,9 @@ test "undo passes over the lines that didn't go ahead, but not a post of the sam
   }
 
   expect session.respond("undo 2") == "That isn't a command. Type help for the list."
-  expect session.outcome_of("undo") == "You took back posting D2."
-  expect session.deed_of("D2") == "You - 40"
-  expect session.outcome_of("UNDO") == "You took back buying D2."
+  expect outcome_of(edit session, "undo") == "You took back posting D2."
+  expect deed_of(edit session, "D2") == "You - 40"
+  expect outcome_of(edit session, "UNDO") == "You took back buying D2."
 }
 
 test "a rival returns the coins, and has the lot again at the old price" {
@@ -624,24 +547,24 @@ test "a rival returns the coins, and has the lot again at the old price" {
   for line in ["buy D2 40", "end", "buy C1 guard"] { _ = session.respond(line) }
   expect session.respond("undo")
     == "You took back buying C1.\nTide 2: coins 35, rent 3, tax 4. Your move?"
-  expect (session.deed_of("C1"), session.market().coins(:vera)) == ("Vera - 27", 15)
-  expect session.prices_of("D2") == "40, guard 21"
+  expect (deed_of(edit session, "C1"), session.market().coins(:vera)) == ("Vera - 27", 15)
+  expect prices_of(edit session, "D2") == "40, guard 21"
   expect rows(session.respond("sales")).size == 7
 }
 
 test "a purchase that's taken back in the last tide leaves no mark on the ending" {
   var session = after_ends(365, 11), idle = after_ends(365, 11)
   _ = session.respond("buy C1 0")
-  expect session.outcome_of("undo") == "You took back buying C1."
+  expect outcome_of(edit session, "undo") == "You took back buying C1."
   expect session.respond("end") == idle.respond("end")
 }
 
 test "undo takes back neither an end nor a line from before it" {
   var session = after_ends(1, each(0..11))
-  expect session.outcome_of("buy D2 1").starts_with("You bought D2")
+  expect outcome_of(edit session, "buy D2 1").starts_with("You bought D2")
   _ = session.respond("end")
   before = copy session
-  expect session.outcome_of("undo") == "There's nothing to undo."
+  expect outcome_of(edit session, "undo") == "There's nothing to undo."
   expect session == before
 }
 
@@ -658,7 +581,7 @@ type Keying =
 fn line_for(keying: Keying, market: Market) -> Text {
   match keying {
     :undo => "undo"
-    :careful => careful_plan(market).first().map(action => typed(action)) else ""
+    :careful => careful_line(market)
     :orders(verb, lots) => {
       pairs = lots.map(((plate, asking)) => "{name_of(plate)} {word_for(asking)}")
       "{verb.name} {pairs.join(" ")}"
@@ -680,12 +603,6 @@ fn retractions(reply: Str) -> List<Text> {
   })
 }
 
-fn after_lines(seed: Int, lines: [Text]) -> Session {
-  var session = Session(seed)
-  for line in lines { _ = session.respond(line) }
-  session
-}
-
 // The model strikes out the line and those that were passed over to reach it, and plays the rest
 // again from the start.
 test "after undo, the game is as if the line had never been typed" (
@@ -697,7 +614,7 @@ test "after undo, the game is as if the line had never been typed" (
     var went_ahead = List<(Int, Text)>()
     for keying in keyings {
       line = line_for(keying, session.market())
-      reply = session.outcome_of(line)
+      reply = outcome_of(edit session, line)
       if keying != :undo {
         expected = retractions(reply)
         if not expected.is_empty() { went_ahead.push((kept.size, expected.join("\n"))) }
@@ -721,11 +638,12 @@ test "after undo, the game is as if the line had never been typed" (
 
 test "a line that was refused isn't tried again when the one before it is taken back" {
   var session = after_ends(0, 7)
-  expect session.outcome_of(line_for(:careful, session.market())).starts_with("You bought")
-  expect session.outcome_of("buy C2 guard C2 guard C2 guard").count("That costs 45,") == 3
+  expect outcome_of(edit session, careful_line(session.market())).starts_with("You bought")
+  expect outcome_of(edit session, "buy C2 guard C2 guard C2 guard").count("That costs 45,") == 3
   _ = session.respond("undo")
   expect session == after_ends(0, 7)
-  expect session.outcome_of("buy C2 guard") == "You bought C2 from Vera for 45, and posted it at 68"
+  expect outcome_of(edit session, "buy C2 guard")
+    == "You bought C2 from Vera for 45, and posted it at 68"
 }
 
 fn debt_warning(debt: Int) -> Text {
@@ -787,7 +705,7 @@ test "a debtor can post less, and recover" {
   var session = after_lines(1, ["buy D2 391", "end"])
   expect session.respond("post D2 20")
     == "You posted D2 at 20\nTide 2: coins -1, rent 3, tax 2. Your move?"
-  expect session.outcome_of("build D2 20") == "That costs 20, and you have -1."
+  expect outcome_of(edit session, "build D2 20") == "That costs 20, and you have -1."
 
   screen = session.respond("end")
   expect debt_notice_in(screen) is none
