@@ -64,6 +64,16 @@ pub spec fn only_changes_lot(before: Market, after: Market, plate: Plate) -> Boo
     and every other in 0..plate_count { other == plate or after.lots[other] == before.lots[other] }
 }
 
+pub spec fn only_changes_movers_prices(before: Market, after: Market) -> Bool {
+  after.turn == before.turn and after.purses == before.purses and every plate: Plate {
+    if before.lots[plate] is some(was) and was.owner == before.mover() {
+      after.lots[plate] is some(lot) and lot.owner == was.owner and lot.building == was.building
+    } else {
+      after.lots[plate] == before.lots[plate]
+    }
+  }
+}
+
 // Whether neither the turtle nor a rival has had a part in what came between the two.
 pub spec fn is_same_turn(before: Market, after: Market) -> Bool {
   after.turn == before.turn
@@ -163,6 +173,15 @@ pub spec fn is_closing(market: Market) -> Bool {
 // Whether a lower price would keep off everyone who is still to move, too.
 pub spec fn is_needlessly_high(market: Market, price: Int) -> Bool {
   price > 0 and not is_in_reach_of_later_mover(market, price - 1)
+}
+
+// Moss and Vera leave no higher last price than it takes to keep off everyone still to move.
+pub spec fn has_no_needless_last_price(market: Market) -> Bool {
+  every plate: Plate {
+    if is_closing(market) and market.lots[plate] is some(lot) and lot.owner == market.mover() {
+      not is_needlessly_high(market, lot.price)
+    }
+  }
 }
 
 // The rent that a player has left once the sea has covered everything up to this height.

@@ -1,8 +1,7 @@
 // Takes turns in the public market. The limits in package.stet keep the turtle out of here.
 import ./market { Action, Lot, Market, Player, Reckoning, Signal }
 import ./rivals
-import ./rulebook { is_allowed, is_closing, is_needlessly_high, is_outcome }
-import ./shell { Plate }
+import ./rulebook { has_no_needless_last_price, is_allowed, is_outcome }
 
 // An action that went ahead. `lot` is as it was before.
 pub data Move { player: Player, action: Action, lot: Lot }
@@ -49,32 +48,13 @@ pub fn play_rival(edit market: Market) -> List<Event>? {
   // They're all that happens to the market, and each is true.
   claim if result is some(events) { replayed(old market, events) == market }
 
-  // Moss and Vera leave no higher last price than it takes to keep off everyone still to move.
-  claim if is_closing(market) {
-    every plate: Plate {
-      if market.lots[plate] is some(lot) and lot.owner == market.mover() {
-        not is_needlessly_high(market, lot.price)
-      }
-    }
-  }
+  claim has_no_needless_last_price(market)
 
   plan = try rival_plan(market)
   var events = List<Event>()
   for done, action in plan {
     invariant replayed(old market, events) == market
-    invariant rivals.is_later_in_turn(old market, market)
-    invariant if market.mover() != :vera {
-      market.coins(:vera) == rivals.veras_coins_after(old market, plan[..done])
-    }
-
-    invariant if is_closing(market) {
-      every plate: Plate {
-        if market.lots[plate] is some(lot) and lot.owner == market.mover() {
-          lot.price <= rivals.ceiling_after(old market, plan)
-            or any at in done..plan.size { plan[at].plate == plate }
-        }
-      }
-    }
+    invariant rivals.after_actions(old market, plan[..done]) == market
 
     move = act(edit market, action) catch _ { panic("a rival's plan is legal") }
     events.push(:acted(move))
