@@ -3,7 +3,9 @@ import ./commands { Order }
 import ./game { Game }
 import ./market { Action, Market, Price, Refusal, Verb }
 import ./pricing { Asking, stands_as_asked }
-import ./rulebook { guard_due, is_allowed, is_outcome, is_same_turn, own_price_is_ignored }
+import ./rulebook {
+  guard_due, is_allowed, is_outcome, is_same_turn, rivals_coins_ignore_players_lots,
+}
 import ./shell { Plate }
 import ./turns { Move }
 
@@ -134,7 +136,11 @@ fn post_price(edit game: Game, plate: Plate, asking: Asking) -> Price {
     panic("a deal leaves its lot with the player")
   }
 
-  proof own_price_is_ignored(old game.market, game.market, game.market.least_flood_level())
+  proof rivals_coins_ignore_players_lots(
+    old game.market,
+    game.market,
+    game.market.least_flood_level(),
+  )
   price
 }
 

@@ -16,6 +16,8 @@ pub fn guard_price_is_just_enough(start: Market, plate: Plate, whim: Whim) -> Bo
   claim result
 
   spec level = flood_level(start.signal, whim.goes_deeper)
+
+  // `most` stays below the lowest price unless a rival could pay that.
   var market = copy start, most = -1
   loop {
     invariant start.turn <= market.turn < turn_of(:you, start.tide() + 1)

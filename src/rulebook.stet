@@ -3,6 +3,28 @@
 import ./market { Action, Lot, Lots, Market, Player, Sale, Signal, mover_at }
 import ./shell { Height, Heights, Plate, plate_count }
 
+part proofs/rulebook
+
+// ---- Turns
+
+// Whoever goes first in one tide goes last in the next.
+pub spec fn turn_of(player: Player, tide: Int) -> Int {
+  4 * (tide - 1) + (Int(player) - (tide - 1)).floor_mod(4)
+}
+
+// Whether neither the turtle nor a rival has had a part in what came between the two.
+pub spec fn is_same_turn(before: Market, after: Market) -> Bool {
+  after.turn == before.turn
+    and after.signal == before.signal
+    and rivals_purchases(after) == rivals_purchases(before)
+}
+
+spec fn rivals_purchases(market: Market) -> [Sale] {
+  market.sales.filter(sale => sale.buyer != :you)
+}
+
+// ---- Buying, building and posting
+
 // Whether the mover may take this action.
 pub spec fn is_allowed(market: Market, action: Action) -> Bool {
   lot = market.lots[action.plate] else return false
@@ -74,70 +96,9 @@ pub spec fn only_changes_movers_prices(before: Market, after: Market) -> Bool {
   }
 }
 
-// Whether neither the turtle nor a rival has had a part in what came between the two.
-pub spec fn is_same_turn(before: Market, after: Market) -> Bool {
-  after.turn == before.turn
-    and after.signal == before.signal
-    and rivals_purchases(after) == rivals_purchases(before)
-}
-
-spec fn rivals_purchases(market: Market) -> [Sale] {
-  market.sales.filter(sale => sale.buyer != :you)
-}
-
-// What a plate pays its owner each tide.
-pub spec fn rent_due(lots: Lots, heights: Heights, plate: Plate) -> Int {
-  claim result >= 0
-
-  lot = lots[plate] else return 0
-  if lot.owner is none { return 0 }
-  adjoining = shell.neighbors[plate].count(other => lots[other]?.owner == lot.owner)
-  bare_rent = [8, 6, 4, 3][heights[plate] - 1] + adjoining
-  match lot.building {
-    :bare => bare_rent
-    :hut => 2 * bare_rent
-    :inn => 3 * bare_rent
-  }
-}
-
-pub spec fn income_due(lots: Lots, heights: Heights, player: Player) -> Int {
-  plates_of(lots, player).sum(plate => rent_due(lots, heights, plate))
-}
-
-// What the player's land adds to their fortune.
-pub spec fn land_value(lots: Lots, heights: Heights, player: Player) -> Int {
-  plates_of(lots, player).sum(plate => rent_due(lots, heights, plate) * (heights[plate] + 1))
-}
-
-spec fn plates_of(lots: Lots, player: Player) -> [Plate] {
-  shell.plates.filter(plate => lots[plate]?.owner == player)
-}
-
-// A tax is a tenth of the prices on the player's lots, rounded up.
-pub spec fn is_tax_on(tax: Int, lots: Lots, player: Player) -> Bool {
-  posted = lots.sum(slot => if slot is some(lot) and lot.owner == player { lot.price } else { 0 })
-  posted <= 10 * tax < posted + 10
-}
-
 // What a tide makes of a lot that the sea doesn't reach. Only the harbor changes its price.
 pub spec fn after_dry_tide(lot: Lot) -> Lot {
   if lot.owner is none { Lot { ..lot, price: lot.price * 3 / 4 } } else { lot }
-}
-
-pub spec fn is_said_safe(signal: Signal, height: Height) -> Bool {
-  match signal {
-    :rise => true
-    :shallow_dive => height >= 3
-    :deep_dive => height == 4
-  }
-}
-
-pub spec fn is_said_doomed(signal: Signal, height: Height) -> Bool {
-  match signal {
-    :rise => false
-    :shallow_dive => height == 1
-    :deep_dive => height <= 2
-  }
 }
 
 // An owner only loses a lot by being paid their price in a recorded sale, or as a tide ends whose
@@ -160,27 +121,52 @@ pub spec fn robs_nobody(before: Market, after: Market) -> Bool {
   }
 }
 
-// Whether anyone who has a turn after this one has the coins for this price.
-pub spec fn is_in_reach_of_later_mover(market: Market, price: Int) -> Bool {
-  any turn in market.turn + 1..12 * 4 { price <= market.purses[Int(mover_at(turn))] }
+// ---- Tax and rent
+
+// A tax is a tenth of the prices on the player's lots, rounded up.
+pub spec fn is_tax_on(tax: Int, lots: Lots, player: Player) -> Bool {
+  posted = lots.sum(slot => if slot is some(lot) and lot.owner == player { lot.price } else { 0 })
+  posted <= 10 * tax < posted + 10
 }
 
-// Whether it's Moss's or Vera's turn in the last tide.
-pub spec fn is_closing(market: Market) -> Bool {
-  market.tide() == 12 and market.mover() is :moss | :vera
+// What a plate pays its owner each tide.
+pub spec fn rent_due(lots: Lots, heights: Heights, plate: Plate) -> Int {
+  claim result >= 0
+
+  lot = lots[plate] else return 0
+  if lot.owner is none { return 0 }
+  adjoining = shell.neighbors[plate].count(other => lots[other]?.owner == lot.owner)
+  bare_rent = [8, 6, 4, 3][heights[plate] - 1] + adjoining
+  match lot.building {
+    :bare => bare_rent
+    :hut => 2 * bare_rent
+    :inn => 3 * bare_rent
+  }
 }
 
-// Whether a lower price would keep off everyone who is still to move, too.
-pub spec fn is_needlessly_high(market: Market, price: Int) -> Bool {
-  price > 0 and not is_in_reach_of_later_mover(market, price - 1)
+pub spec fn income_due(lots: Lots, heights: Heights, player: Player) -> Int {
+  plates_of(lots, player).sum(plate => rent_due(lots, heights, plate))
 }
 
-// Moss and Vera leave no higher last price than it takes to keep off everyone still to move.
-pub spec fn has_no_needless_last_price(market: Market) -> Bool {
-  every plate: Plate {
-    if is_closing(market) and market.lots[plate] is some(lot) and lot.owner == market.mover() {
-      not is_needlessly_high(market, lot.price)
-    }
+spec fn plates_of(lots: Lots, player: Player) -> [Plate] {
+  shell.plates.filter(plate => lots[plate]?.owner == player)
+}
+
+// ---- Dives
+
+pub spec fn is_said_safe(signal: Signal, height: Height) -> Bool {
+  match signal {
+    :rise => true
+    :shallow_dive => height >= 3
+    :deep_dive => height == 4
+  }
+}
+
+pub spec fn is_said_doomed(signal: Signal, height: Height) -> Bool {
+  match signal {
+    :rise => false
+    :shallow_dive => height == 1
+    :deep_dive => height <= 2
   }
 }
 
@@ -202,62 +188,27 @@ spec fn rent_above(lots: Lots, heights: Heights, level: Int, player: Player, pla
   }
 }
 
-// That's the rent that's due on what such a dive leaves.
-pub proof fn income_after_dive(
-  before: Lots,
-  after: Lots,
-  heights: Heights,
-  level: Int,
-  player: Player,
-) {
-  require every plate: Plate {
-    if before[plate]?.owner == player and heights[plate] > level {
-      after[plate] == before[plate]
-    } else {
-      after[plate]?.owner != player
-    }
-  }
+// ---- Fortunes
 
-  claim income_due(after, heights, player) == income_above(before, heights, level, player)
-
-  filter_sum(
-    shell.plates,
-    plate => after[plate]?.owner == player,
-    plate => rent_due(after, heights, plate),
-  )
-  sum_same(
-    shell.plates,
-    plate => rent_above(before, heights, level, player, plate),
-    plate => if after[plate]?.owner == player { rent_due(after, heights, plate) } else { 0 },
-  )
+// What the player's land adds to their fortune.
+pub spec fn land_value(lots: Lots, heights: Heights, player: Player) -> Int {
+  plates_of(lots, player).sum(plate => rent_due(lots, heights, plate) * (heights[plate] + 1))
 }
 
-pub proof fn less_is_left_by_a_deeper_dive(lots: Lots, heights: Heights, shallow: Int, deep: Int) {
-  require shallow <= deep
+// ---- Reaches and guard prices
 
-  claim every player: Player {
-    income_above(lots, heights, deep, player) <= income_above(lots, heights, shallow, player)
-  }
-}
+// Stands for the coins in hand when nobody could pay any price, because no rival has a turn or all
+// who do are in debt. It's one less than the lowest price.
+const nobody_can_pay = -1
 
-// A player's coins once this tide has ended with the sea at this height, if nobody acts first.
-pub spec fn coins_after_tide(market: Market, level: Int, player: Player) -> Int {
-  market.coins(player)
-    - market.tax(player)
-    + income_above(market.lots, market.heights, level, player)
-}
-
-// Whoever goes first in one tide goes last in the next.
-pub spec fn turn_of(player: Player, tide: Int) -> Int {
-  4 * (tide - 1) + (Int(player) - (tide - 1)).floor_mod(4)
-}
-
-// A lot's guard price.
+// A lot's guard price is one more than the most that a rival has before the player's next turn. If
+// that's `nobody_can_pay`, it comes to 0.
 pub spec fn guard_due(market: Market, plate: Plate) -> Int {
   1 + most_in_hand(market, plate, market.least_flood_level(), turn_of(:you, market.tide() + 1))
 }
 
-// The most that an idle rival has on a turn before `end` when the lot is above water, or else -1.
+// The most that an idle rival has on a turn before `end` when the lot is above water, or else
+// `nobody_can_pay`.
 pub spec fn most_in_hand(market: Market, plate: Plate, level: Int, end: Int) -> Int {
   moss = most_in_hand_of(market, :moss, plate, level, end)
   vera = most_in_hand_of(market, :vera, plate, level, end)
@@ -269,39 +220,40 @@ spec fn most_in_hand_of(market: Market, rival: Player, plate: Plate, level: Int,
   moves_now = market.turn < turn_of(rival, market.tide()) < end
   moves_next =
     turn_of(rival, market.tide() + 1) < min(end, 12 * 4) and market.heights[plate] > level
-  now = if moves_now { market.coins(rival) } else { -1 }
-  next = if moves_next { coins_after_tide(market, level, rival) } else { -1 }
-  max(-1, max(now, next))
+  now = if moves_now { market.coins(rival) } else { nobody_can_pay }
+  next = if moves_next { coins_after_tide(market, level, rival) } else { nobody_can_pay }
+  max(nobody_can_pay, max(now, next))
 }
 
-// What a tide leaves a rival doesn't depend on the player's lots.
-pub proof fn own_price_is_ignored(a: Market, b: Market, level: Int) {
-  require a.purses == b.purses, a.heights == b.heights
-  require every plate: Plate {
-    a.lots[plate] == b.lots[plate] or (a.owns(:you, plate) and b.owns(:you, plate))
-  }
+// A player's coins once this tide has ended with the sea at this height, if nobody acts first.
+pub spec fn coins_after_tide(market: Market, level: Int, player: Player) -> Int {
+  market.coins(player)
+    - market.tax(player)
+    + income_above(market.lots, market.heights, level, player)
+}
 
-  claim every rival: Player {
-    rival == :you or coins_after_tide(a, level, rival) == coins_after_tide(b, level, rival)
-  }
+// ---- The last tide
 
-  prove every rival: Player {
-    rival == :you
-      or (a.tax(rival) == b.tax(rival)
-        and income_above(a.lots, a.heights, level, rival)
-          == income_above(b.lots, a.heights, level, rival))
-  } by {
-    if rival != :you {
-      prove every plate: Plate {
-        rent_above(a.lots, a.heights, level, rival, plate)
-          == rent_above(b.lots, a.heights, level, rival, plate)
-      } by {
-        count_same(
-          shell.neighbors[plate],
-          other => a.lots[other]?.owner == rival and a.heights[other] > level,
-          other => b.lots[other]?.owner == rival and a.heights[other] > level,
-        )
-      }
+// Moss and Vera leave no higher last price than it takes to keep off everyone still to move.
+pub spec fn has_no_needless_last_price(market: Market) -> Bool {
+  every plate: Plate {
+    if is_closing(market) and market.lots[plate] is some(lot) and lot.owner == market.mover() {
+      not is_needlessly_high(market, lot.price)
     }
   }
+}
+
+// Whether it's Moss's or Vera's turn in the last tide.
+pub spec fn is_closing(market: Market) -> Bool {
+  market.tide() == 12 and market.mover() is :moss | :vera
+}
+
+// Whether a lower price would keep off everyone who is still to move, too.
+pub spec fn is_needlessly_high(market: Market, price: Int) -> Bool {
+  price > 0 and not is_in_reach_of_later_mover(market, price - 1)
+}
+
+// Whether anyone who has a turn after this one has the coins for this price.
+pub spec fn is_in_reach_of_later_mover(market: Market, price: Int) -> Bool {
+  any turn in market.turn + 1..12 * 4 { price <= market.purses[Int(mover_at(turn))] }
 }
