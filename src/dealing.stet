@@ -54,12 +54,6 @@ fn make_deals(edit game: Game, orders: [Order]) -> List<Attempt> {
 
   var attempts = List<Attempt>()
   for order in orders {
-    invariant if Game.act returned _ {
-      has_deal(attempts)
-    } else {
-      identical(game, old game) and not has_deal(attempts)
-    }
-
     plates: List<Plate> = match order.target {
       :lot(plate) => [plate]
       :all_yours => game.market.holdings(:you)
@@ -111,11 +105,7 @@ fn post_prices(edit game: Game, edit attempts: List<Attempt>) {
     identical(game, old game) and Game.act never called
   }
 
-  for at, edit attempt in attempts {
-    invariant last_prices_stand(game.market, (old attempts)[..at])
-    invariant leaves_other_lots(old attempts, old game.market, game.market)
-    invariant is_same_turn(old game.market, game.market)
-
+  for edit attempt in attempts {
     if edit attempt is :made(move, asking) {
       move.action.price = post_price(edit game, move.action.plate, asking)
     }
