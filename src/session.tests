@@ -4,6 +4,8 @@ import ./market { Action }
 import ./session_helpers { expect_true_tables, typed }
 import ./shell_map
 
+const readme: [u8] = embed "../README.md"
+
 pub fn game_of(session: Session) -> Game { session.history.game }
 
 // The careful moves keep the player in the game, since most generated ones are refused.
@@ -44,4 +46,17 @@ test "leaving early shows the fortunes" {
   expect session.respond("quit")
     == "You swim for shore in tide 1.\n{reports.fortunes(session.market())}"
   expect session.is_over()
+}
+
+test "the turn in README.md plays as it's shown" {
+  var session = Session(1)
+  page = readme.utf8_lossy().replace("\n    ", "\n")
+  (_, some(rest)) = page.cut_text("\n> ") else panic("README.md shows a turn")
+  (turn, _) = rest.cut_text("\n\n")
+  for exchange in turn.split_text("\n> ") {
+    (line, some(reply)) = exchange.cut('\n') else panic("each line has a reply")
+    expect session.respond(line).starts_with(reply)
+  }
+
+  expect session.market().tide() == 2
 }
