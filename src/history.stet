@@ -27,9 +27,9 @@ pub fn History.act(edit self, orders: [Order]) -> List<Attempt> {
   attempts
 }
 
-// Returns the actions that it took back, of which there are none if there was nothing to undo.
-pub fn History.undo(edit self) -> List<Action> {
-  latest = @undoable.pop() else return []
+// Returns the actions that it took back, or none if there was nothing to undo.
+pub fn History.undo(edit self) -> List<Action>? {
+  latest = try @undoable.pop()
   @game = latest.before
   latest.actions
 }

@@ -131,9 +131,10 @@ fn explain_refusal(refusal: Refusal, plate: Plate, coins: Int) -> Text {
   }
 }
 
+pub const nothing_to_undo = "There's nothing to undo."
+
 // Returns a line for each action that was taken back, latest first, ending in a newline.
 pub fn describe_undo(actions: [Action]) -> Text {
-  if actions.is_empty() { return "There's nothing to undo.\n" }
   var reply = ""
   for action in reverse actions { reply.add("{describe_undoing(action)}\n") }
   reply

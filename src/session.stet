@@ -68,12 +68,17 @@ pub fn Session.respond(edit self, line: Str) -> Text {
   command = commands.parse(line) catch mistake { return narration.explain_mistake(mistake) }
   match command {
     :act(orders) => narration.describe_attempts(@history.act(orders)) + status(@market())
-    :undo => narration.describe_undo(@history.undo()) + status(@market())
+    :undo => @undo()
     :show(view) => screens.show(@market(), view)
     :end_turn => @end_turn()
     :quit => @quit()
     :nothing => status(@market())
   }
+}
+
+fn Session.undo(edit self) -> Text {
+  actions = @history.undo() else return "{narration.nothing_to_undo}\n{status(@market())}"
+  narration.describe_undo(actions) + status(@market())
 }
 
 fn Session.end_turn(edit self) -> Text {
