@@ -17,7 +17,7 @@
 14. In the last tide, neither Moss nor Vera pays tax on a higher price than it takes to keep off everyone who is still to move. Dropping to those prices changes no sale, and neither my fortune nor Gull's.
 
 ## Other rules
-- The game's numbers (rents, appraisals, odds and turn order), and how a reach, a guard price and a line's prices are worked out, are in src/rules.txt, which `rules` prints.
+- src/rules.txt, which `rules` prints, gives the game's numbers (rents, appraisals, odds and turn order). It also says how a reach, a guard price and a line's prices are worked out.
 
 ### Land and coins
 - Everyone starts with 60 coins. The 9 highest of the 21 plates start dry, and each rise opens the next 2.
@@ -31,11 +31,14 @@
 
 ### What I type
 - A posted price is a whole number from 0 to 9999, which is more than anyone can earn. A percentage is whole too, and its number is read like any other price's. Anything else but `guard` spoils the whole line.
-- A turn has any number of actions. If one lot on a line is refused, the others still go ahead. If I have no land, `all` is refused in that way, with `You have no land.`
+- A turn has any number of actions. If one lot on a line is refused, the others still go ahead. The reply has a line for each lot, with the price that was posted or the reason for the refusal.
+- `all` is a lot's name in `post` alone. If I have no land, it's refused with `You have no land.`
 - `undo` counts a line as having gone ahead if any part of it did, even a `post` of the same price. It passes over any other line, and doesn't try a refused one again when it takes back the deal that stood in its way. It takes no other word. It replies with a line for each action that it took back, latest first, as in `You took back building on D2.`, or else with `There's nothing to undo.` The status line follows.
 - The end of the input is the same as `quit`.
 
 ### What I'm shown
+- After the last tide I'm shown the sales record, the map and the final fortunes.
 - No printed line is wider than 80 columns. A long list of lots goes on in the next line.
+- `threats` lists a lot under a rival by the reach that counts for that lot, so a lot that's sure to be washed may be left out though the table's reach meets its price. Each lot is judged alone, and the rival may not have enough for all that are listed. The table's rent is what the shallowest signaled dive would leave, even for a rival who has no turn in the next tide.
 - The warning of debt also shows if I'm already in debt and the sum is below 0, and in the last tide. A look at the game or a mistyped line has no status line, and so no warning.
 - When I'm out, the screen says just `You have no land.`, with no word of a bargain. Nothing is said of a rival who's out.
